@@ -1,0 +1,23 @@
+# Notes
+
+## Open questions about the spec
+- **Can several players go out in one round?** Lists and reach can leave more than one standing.
+  They are all out, and the server then removes as many animals as it takes to leave one fewer
+  than the players. The other reading is exactly one animal a round, which gives rounds with a
+  seat for everyone.
+- **May a list name every animal?** If it could, whether you get a seat wouldn't depend on your
+  list or your clue at all. So a list holds three animals, or two once four or fewer are left.
+- **Who wins a tie in distance?** The player with the lower number. Numbers are drawn each round.
+- **What if nobody gets a seat?** Nobody is out, and the round is played again with the same
+  animals. If nobody even listed an animal, the game is called off.
+
+## Rules that must always hold
+1. No animal carries two riders, and no rider gets two animals.
+2. I only ride an animal that I listed and could reach.
+3. I never miss a listed animal within reach while it stays empty or goes to someone farther away,
+   unless I got one that I preferred.
+4. Every clue about the music is true.
+5. Nobody sees my clue or my list, or when the music will stop, before it stops.
+6. A game starts with four to ten players, and each round starts with one animal too few. If I get
+   a seat I stay in, and once I'm out I get a vote on the tune but never a seat.
+7. A player who goes silent, stops reading or disconnects can't hold up the game.
