@@ -1,0 +1,66 @@
+// What the connections share: the hall, and an outbox for each guest. Only a guest's own task
+// writes to its socket, so one that stops reading delays nobody else.
+import shared_state { SharedState, Table, Tx, Visitor }
+import tasks
+import ./command { Name }
+import ./hall { Hall }
+
+const max_outbox_size = 64 << 10  // A guest who falls further behind than this is disconnected.
+const mail_arrived = tasks.Notify.new()
+
+// What a guest has yet to be sent. If `is_last` is set, its connection ends after that.
+pub data Outbox { text: Text = "", is_last: Bool = false }
+
+pub shared port Shared = SharedState<State>
+pub type State { hall: Hall, outboxes: Table<Text, Outbox> = Table() }
+
+fn State.visit_tables(edit self, edit visitor: Visitor) { @outboxes.visit(edit visitor) }
+
+pub fn new() -> SharedState<State> { shared_state.new(State { hall: Hall() }, State.visit_tables) }
+
+// Changes the hall and delivers its mail as one step. If `change` fails, nothing happens.
+pub fn change_hall<E>(change: pure fn(edit Hall) fails E) fails E {
+  shared_state.change(Shared, (state, tx) => {
+    change(edit state.hall)
+    state.deliver_mail(edit tx)
+  })
+}
+
+fn State.deliver_mail(edit self, edit tx: Tx) {
+  for letter in @hall.take_mail() {
+    edit outbox = @outboxes.get_or_insert(letter.to, Outbox {})
+    if outbox.is_last { continue }
+    outbox.is_last = outbox.text.size + letter.text.size > max_outbox_size
+    outbox.text.add(if outbox.is_last { "You fell too far behind.\n" } else { "{letter.text}\n" })
+    tx.wake_all(mail_for(letter.to))
+  }
+}
+
+pub fn mail_for(name: Name) -> tasks.Notify { mail_arrived.derive_from_text(name) }
+
+pub fn has_mail(name: Name) -> Bool { shared_state.read(Shared, state => state.outboxes.has(name)) }
+
+pub fn take_outbox(name: Name) -> Outbox {
+  if not has_mail(name) { return Outbox {} }
+  shared_state.change(Shared, (state, _) => {
+    outbox = replace(edit state.outboxes.at_to_edit(name), Outbox {})
+    state.outboxes.remove(name)
+    outbox
+  })
+}
+
+// However a connection ends, even in a panic, its Guest is dropped, and that runs the cleanup.
+pub unique type Guest { pub readonly name: Name } cleanup leave(name)
+
+pub fn join(name: Name) -> Guest {
+  change_hall(hall => hall.join(name))
+  Guest { name }
+}
+
+fn leave(name: Name) {
+  shared_state.change(Shared, (state, tx) => {
+    state.hall.leave(name)
+    state.deliver_mail(edit tx)
+    state.outboxes.remove(name)
+  })
+}
