@@ -6,7 +6,7 @@ pub const reach = 7          // the most steps that a player can dash when the m
 pub const walking_speed = 2  // in steps a beat, like the speeds of the rings
 
 pub type Mark = Int where 0 <= it < track_size
-pub type Beat = Int where 1 <= it <= 16
+pub type Beat = Int where 0 <= it <= 16
 pub type Speed = Int where -8 <= it <= 8  // A ring with a negative speed turns backward.
 
 // `depth` is how many steps it takes to get in to the ring from the path.
@@ -16,17 +16,18 @@ pub table Ring | depth: Size {
   inner        | 2
 }
 
-// No two begin with the same letter, so one letter is enough to type or draw each.
-pub table Animal | ring: Ring {
-  bear           | :outer
-  camel          | :middle
-  dragon         | :inner
-  elephant       | :outer
-  frog           | :middle
-  giraffe        | :inner
-  horse          | :outer
-  lion           | :middle
-  swan           | :inner
+// `pole` is where the animal stands on its ring. No two begin with the same letter, so one letter
+// is enough to type each.
+pub table Animal | ring: Ring | pole: Mark {
+  bear           | :outer     | 0
+  camel          | :middle    | 0
+  dragon         | :inner     | 0
+  elephant       | :outer     | 8
+  frog           | :middle    | 8
+  giraffe        | :inner     | 8
+  horse          | :outer     | 16
+  lion           | :middle    | 16
+  swan           | :inner     | 16
 }
 
 // A tune sets the speed of each ring, and stops on one of eight beats.
@@ -58,11 +59,12 @@ pub fn Tune.speed(self, ring: Ring) -> Speed {
   }
 }
 
-// An animal, and the mark that it's at when the music starts.
-pub data Mount { animal: Animal, start: Mark }
+// The carousel as the music starts. `turns` is how far round each ring is, from the outside in.
+pub data Carousel { tune: Tune, turns: [Mark; 3] }
 
-pub fn mark_after(start: Mark, speed: Speed, beat: Beat) -> Mark {
-  (start + speed * beat).floor_mod(track_size)
+// Where an animal is on a beat. Beat 0 is the start.
+pub fn Carousel.mark_of(self, animal: Animal, beat: Beat) -> Mark {
+  (@turns[Int(animal.ring)] + animal.pole + @tune.speed(animal.ring) * beat).floor_mod(track_size)
 }
 
 // The steps from one mark to another, the shorter way round.
@@ -74,9 +76,8 @@ fn steps_between(from: Mark, to: Mark) -> Size {
   min(apart, track_size - apart)
 }
 
-// How far a player who set out from `start` is from an animal, if the tune stops on this beat.
-pub fn distance(start: Mark, mount: Mount, tune: Tune, beat: Beat) -> Size {
-  ring = mount.animal.ring
-  player = mark_after(start, walking_speed, beat)
-  steps_between(player, mark_after(mount.start, tune.speed(ring), beat)) + ring.depth
+// How far a player who set out from `start` is from an animal, if the music stops on this beat.
+pub fn Carousel.distance(self, start: Mark, animal: Animal, beat: Beat) -> Size {
+  player = (start + walking_speed * beat) % track_size
+  steps_between(player, @mark_of(animal, beat)) + animal.ring.depth
 }
