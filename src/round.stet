@@ -1,0 +1,140 @@
+// One round, from the deal until the music stops. The clues, the lists and the stopping beat are
+// private to this module, which gives out a player's own secrets and nothing more until the end.
+import arrays
+import random { Rng }
+import ./carousel { Animal, Beat, Carousel, Mark, Tune, reach, track_size }
+import ./clue { Clue }
+import ./command { Name }
+import ./scramble { Claimant, Scramble, none_shared }
+
+// What only one player may know. `choices` is empty until they've made a list.
+pub data Hand { clue: Clue, choices: List<Animal> = [] }
+
+pub type Walker { pub readonly name: Name, pub readonly start: Mark, hand: Hand }
+
+pub fn Walker.has_chosen(self) -> Bool { not @hand.choices.is_empty() }
+
+pub type Round {
+  pub readonly carousel: Carousel,
+  pub readonly animals: List<Animal>,
+  pub readonly walkers: List<Walker>,  // A tie in distance goes to the earlier of these.
+  stop: Beat,
+}
+  // Every clue is true, and the music stops on a beat that the tune allows.
+  claim every walker in @walkers { walker.hand.clue.allows(@stop) }
+  claim @carousel.tune.first_beat <= @stop <= @carousel.tune.last_beat()
+
+  // Nobody can list an animal that has been taken away.
+  claim every walker in @walkers {
+    every animal in walker.hand.choices { @animals.has(animal) }
+  }
+
+// Spaces the players evenly round the path in a random order, and gives each a clue.
+pub fn deal(edit rng: Rng, tune: Tune, players: [Name], animals: [Animal]) -> Round {
+  claim result.walkers.size == players.size and result.animals == animals
+  claim every walker in result.walkers { players.has(walker.name) }
+
+  stop: Beat = rng.between(tune.first_beat, tune.last_beat())
+  turns = arrays.map(carousel.Ring.all, _ => Mark(rng.below(track_size)))
+  var order = copy players
+  rng.shuffle(edit order)
+  var walkers = List<Walker>()
+  for place, name in order {
+    hand = Hand { clue: clue.draw(edit rng, tune, stop) }
+    walkers.push(Walker { name, start: place * track_size / order.size, hand })
+  }
+
+  Round { carousel: Carousel { tune, turns }, animals, walkers, stop }
+}
+
+// A list that could name every animal would make the clues useless (see NOTES.md).
+pub fn Round.max_choices(self) -> Size {
+  if @animals.size > 4 { 3 } else { min(@animals.size, 2) }
+}
+
+pub fn Round.place_of(self, name: Name) -> Size? {
+  @walkers.find_where(walker => walker.name == name)
+}
+
+pub fn Round.hand_of(self, name: Name) -> Hand? { @walkers[try @place_of(name)].hand }
+
+pub type ListRefusal = not_walking | too_many(limit: Size) | not_here(Animal) | repeated(Animal)
+
+// Replaces a player's list.
+pub fn Round.choose(edit self, name: Name, choices: [Animal]) fails ListRefusal {
+  claim if fails { identical(self, old self) }
+  claim if succeeds { @hand_of(name)?.choices == choices }
+  claim every other: Name {
+    if other != name { @hand_of(other) == (old self).hand_of(other) }
+  }
+
+  place = @place_of(name) else fail ListRefusal.not_walking
+  for rank, animal in choices {
+    if not @animals.has(animal) { fail ListRefusal.not_here(animal) }
+    if choices[..rank].has(animal) { fail ListRefusal.repeated(animal) }
+  }
+
+  if choices.size > @max_choices() { fail ListRefusal.too_many(@max_choices()) }
+  @walkers[place].hand.choices = choices
+}
+
+pub fn Round.withdraw(edit self, name: Name) { @walkers.retain(walker => walker.name != name) }
+
+// All that comes out when the music stops. Its lists are in the order of the round's walkers.
+pub data Ending { beat: Beat, names: List<Name>, claimants: List<Claimant>, scramble: Scramble }
+
+spec fn Round.steps_to(self, walker: Walker, animal: Animal) -> Int {
+  @carousel.distance(walker.start, animal, @stop)
+}
+
+pub fn Round.stop_music(self) -> Ending {
+  claim result.beat == @stop and result.names == @walkers.map(walker => walker.name)
+  claim result.scramble.seats.size == @walkers.size and none_shared(result.scramble.seats)
+
+  // A rider's animal is on the carousel, on their list and within their reach.
+  claim every place, walker in @walkers {
+    if result.scramble.seats[place] is some(animal) {
+      @animals.has(animal)
+        and walker.hand.choices.has(animal)
+        and @steps_to(walker, animal) <= reach
+    }
+  }
+
+  // A listed animal within reach has a rider who is no farther from it, unless the player got one
+  // that they preferred.
+  claim every place, walker in @walkers {
+    every rank, animal in walker.hand.choices {
+      @steps_to(walker, animal) > reach
+        or (any better in 0..rank { result.scramble.seats[place] == walker.hand.choices[better] })
+        or any seat, rider in @walkers {
+          result.scramble.seats[seat] == animal
+            and @steps_to(rider, animal) <= @steps_to(walker, animal)
+        }
+    }
+  }
+
+  claimants = @walkers.map(walker => @claimant(walker))
+  names = @walkers.map(walker => walker.name)
+  Ending { beat: @stop, names, claimants, scramble: scramble.scramble(claimants) }
+}
+
+fn Round.claimant(self, walker: Walker) -> Claimant {
+  claim result.choices == walker.hand.choices
+  claim every animal: Animal { result.distance(animal) == @steps_to(walker, animal) }
+
+  distances = arrays.map(Animal.all, animal => @carousel.distance(walker.start, animal, @stop))
+  Claimant { choices: walker.hand.choices, distances }
+}
+
+// The names of those who got a seat, or of those who didn't.
+pub fn Ending.seated(self) -> List<Name> { @names_where(is_seated: true) }
+pub fn Ending.standing(self) -> List<Name> { @names_where(is_seated: false) }
+
+fn Ending.names_where(self, is_seated: Bool) -> List<Name> {
+  var names = List<Name>()
+  for place, name in @names {
+    if (@scramble.seats[place] is not none) == is_seated { names.push(name) }
+  }
+
+  names
+}

@@ -1,0 +1,54 @@
+const four: List<Name> = ["ann", "bob", "cy", "dee"]
+
+fn dealt(seed: Int) -> Round {
+  var rng = random.new(seed)
+  deal(edit rng, :waltz, four, [:bear, :camel, :dragon])
+}
+
+test "a deal spaces everyone evenly, with no lists yet" (seed: Int) {
+  round = dealt(seed)
+  expect round.walkers.map(walker => walker.name).sorted() == four
+  expect round.walkers.map(walker => walker.start) == [0, 6, 12, 18]
+  expect not round.walkers.any(walker => walker.has_chosen())
+}
+
+test "any beat may be the stop, and anyone may be first in line" {
+  rounds = List.filled_by(200, seed => dealt(seed))
+  expect Set.of(rounds.map(round => round.stop)) == Set.of(Tune.waltz.beats())
+  expect Set.of(rounds.map(round => round.walkers[0].name)) == Set.of(four)
+}
+
+test "a list may be replaced, but not by a bad one" {
+  var round = dealt(1)
+  round.choose("ann", [:bear])
+  round.choose("ann", [:dragon, :camel])
+  expect round.choose("ann", [:bear, :camel, :dragon]) fails :too_many(2)
+  expect round.choose("ann", [:swan]) fails :not_here(:swan)
+  expect round.choose("ann", [:bear, :bear]) fails :repeated(:bear)
+  expect round.choose("eve", [:bear]) fails :not_walking
+  expect round.hand_of("ann")?.choices == [:dragon, :camel]
+}
+
+test "the seats go by where everyone is on the stopping beat" {
+  var round = Round {
+    carousel: Carousel { tune: :waltz, turns: [0, 0, 0] },
+    animals: [:bear, :camel, :dragon],
+    walkers: List.filled_by(4, i => Walker {
+      name: four[i],
+      start: 6 * i,
+      hand: Hand { clue: :odd },
+    }),
+    stop: 5,
+  }
+
+  // The players are then at marks 10, 16, 22 and 4, the bear is at 15 and the camel is at 20.
+  round.choose("ann", [:bear, :camel])
+  round.choose("bob", [:camel, :bear])
+  round.choose("cy", [:camel])
+  ending = round.stop_music()
+  expect ending.scramble.seats == [none, :bear, :camel, none]
+  expect ending.seated() == ["bob", "cy"] and ending.standing() == ["ann", "dee"]
+
+  round.withdraw("cy")
+  expect round.stop_music().scramble.seats == [:bear, :camel, none]
+}
