@@ -126,6 +126,9 @@ fn Round.claimant(self, walker: Walker) -> Claimant {
   Claimant { choices: walker.hand.choices, distances }
 }
 
+// Whether somebody tried for a seat, but nobody got one.
+pub fn Ending.is_replayed(self) -> Bool { @seated().is_empty() and not @scramble.attempts.is_empty() }
+
 // The names of those who got a seat, or of those who didn't.
 pub fn Ending.seated(self) -> List<Name> { @names_where(is_seated: true) }
 pub fn Ending.standing(self) -> List<Name> { @names_where(is_seated: false) }

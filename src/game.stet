@@ -1,0 +1,118 @@
+// A whole game: rounds with a break after each, until one player is left.
+import random { Rng }
+import ./carousel { Animal, Tune }
+import ./command { Name }
+import ./round { Ending, ListRefusal, Round }
+
+pub const min_players = 4
+pub const max_players = 10
+
+pub type Game {
+  pub readonly players: List<Name>,   // all who started, unless they've disconnected
+  pub readonly still_in: List<Name>,  // those of them who aren't out
+  pub readonly animals: List<Animal>,
+  pub readonly round_number: Int = 1,
+  pub readonly round: Round?,  // none during a break
+  votes: Map<Name, Tune> = Map(),
+}
+  claim @still_in.size <= @animals.size + 1
+
+  // Nobody who is out takes part in a round, and nobody else has a vote.
+  claim if @round is some(playing) {
+    every walker in playing.walkers { @still_in.has(walker.name) }
+  }
+  claim every voter, _ in @votes { @is_out(voter) }
+
+pub fn start(edit rng: Rng, players: [Name]) -> Game {
+  proved require min_players <= players.size <= max_players
+  claim result.still_in == players and result.is_one_animal_short()
+
+  animals = Animal.all.first_items(players.size - 1)
+  first_round = round.deal(edit rng, :waltz, players, animals)
+  Game { players, still_in: players, animals, round: first_round }
+}
+
+pub spec fn Game.is_one_animal_short(self) -> Bool {
+  @round is some(playing)
+    and playing.walkers.size == @still_in.size
+    and playing.animals.size == @still_in.size - 1
+}
+
+pub fn Game.is_out(self, name: Name) -> Bool { @players.has(name) and not @still_in.has(name) }
+
+// If anyone is still in at that point, they've won.
+pub fn Game.is_over(self) -> Bool { @still_in.size <= 1 }
+
+pub fn Game.choose(edit self, name: Name, choices: [Animal]) fails ListRefusal {
+  edit playing = @round else fail ListRefusal.not_walking
+  playing.choose(name, choices)
+}
+
+// Puts out everyone who is left standing. If that's everyone, they get another go, unless none of
+// them even tried.
+pub fn Game.stop_music(edit self) -> Ending {
+  require @round is not none
+  claim (old @round) is some(played) and result == played.stop_music()
+  claim every name: Name {
+    @still_in.has(name)
+      == ((old @still_in).has(name) and (result.is_replayed() or result.seated().has(name)))
+  }
+
+  playing = @round.take() else panic("the music isn't playing")
+  ending = playing.stop_music()
+  seated = ending.seated()
+  if not ending.is_replayed() { @still_in.retain(name => seated.has(name)) }
+  ending
+}
+
+// Returns false if the voter isn't out. A later vote replaces an earlier one.
+pub fn Game.vote(edit self, name: Name, tune: Tune) -> Bool {
+  claim result == @is_out(name)
+
+  if not @is_out(name) { return false }
+  @votes[name] = tune
+  true
+}
+
+pub fn Game.votes_for(self, tune: Tune) -> Size { @votes.count((_, vote) => vote == tune) }
+
+// Chance settles a tie, including the one in which nobody voted.
+fn Game.elect_tune(self, edit rng: Rng) -> Tune {
+  claim every other: Tune { @votes_for(other) <= @votes_for(result) }
+
+  favorites = Tune.all.filter(tune => Tune.all.all(other => @votes_for(other) <= @votes_for(tune)))
+  favorites[rng.below(favorites.size)]
+}
+
+// What changed between two rounds. `votes` is how many the new tune got.
+pub data Changeover { removed: List<Animal>, votes: Size }
+
+pub fn Game.start_round(edit self, edit rng: Rng) -> Changeover {
+  require @round is none and not @is_over()
+  claim @still_in == old @still_in and @is_one_animal_short()
+  claim @round is some(playing) and every other: Tune {
+    (old self).votes_for(other) <= (old self).votes_for(playing.carousel.tune)
+  }
+
+  tune = @elect_tune(edit rng)
+  votes = @votes_for(tune)
+  var removed = List<Animal>()
+  while @animals.size >= @still_in.size { removed.push(@animals.remove(rng.below(@animals.size))) }
+
+  @votes.clear()
+  @round_number += 1
+  @round = round.deal(edit rng, tune, @still_in, @animals)
+  Changeover { removed, votes }
+}
+
+// Someone who disconnects leaves no list and no vote behind.
+pub fn Game.withdraw(edit self, name: Name) {
+  claim every other: Name {
+    @still_in.has(other) == (other != name and (old @still_in).has(other))
+  }
+
+  @players.retain(player => player != name)
+  @still_in.retain(player => player != name)
+  @votes.swap_remove(name)
+  if edit @round is some(playing) { playing.withdraw(name) }
+}
