@@ -1,0 +1,120 @@
+// How a round looks to the players.
+import ./carousel { Animal, Beat, Ring, reach, track_size, walking_speed }
+import ./command { Name }
+import ./round { Ending, Hand, Round }
+import ./scramble { Attempt }
+
+// What everyone may see: the tune, and the carousel unrolled as it stands when the music starts.
+pub fn board(round: Round) -> Text {
+  tune = round.carousel.tune
+  var lines: List<Text> = [
+    "The organ plays a {tune.mood} {tune.name}, to stop on one of beats {tune.first_beat} to {tune.last_beat()}.",
+  ]
+  for ring in reverse Ring.all {
+    var cells = List<Text>.filled(track_size, ".")
+    for animal in round.animals.filter(animal => animal.ring == ring) {
+      cells[round.carousel.mark_of(animal, 0)] = animal.name.first_bytes(1).upper_ascii()
+    }
+
+    lines.push(track(ring.name, cells, speed_label(tune.speed(ring))))
+  }
+
+  var path = List<Text>.filled(track_size, ""), legend = List<Text>()
+  for place, walker in round.walkers {
+    path[walker.start] = "{place + 1}"
+    legend.push("{place + 1} {walker.name}")
+  }
+
+  lines.push(track("path", path, speed_label(walking_speed)))
+  for row in legend.chunks(4) { lines.push("          {row.join("   ")}") }
+  lines.join("\n")
+}
+
+fn track(name: Str, cells: [Text], label: Str) -> Text {
+  "  {name.pad_end(7)}|{cells.map(cell => cell.pad_end(2)).join("")}| {label}"
+}
+
+fn speed_label(speed: Int) -> Text { "{if speed < 0 { "<-" } else { "->" }} {speed.abs()} a beat" }
+
+// What only this player sees: their clue, and how they'd stand on each beat that it leaves open.
+// It's none for someone who isn't in the round.
+pub fn chart(round: Round, name: Name) -> Text? {
+  hand = try round.hand_of(name)
+  place = try round.place_of(name)
+  beats = hand.clue.open_beats(round.carousel.tune)
+  var lines: List<Text> = [
+    "Your clue: {hand.clue.sentence()}",
+    "Your steps to each animal (* you'd be nearest, - out of reach):",
+    chart_row("beat", beats.map(beat => "{beat} ")),
+  ]
+  for animal in round.animals {
+    lines.push(chart_row(animal.name, beats.map(beat => chart_cell(round, place, animal, beat))))
+  }
+
+  lines.push(plan(round, hand))
+  lines.join("\n")
+}
+
+fn chart_row(label: Str, cells: [Text]) -> Text {
+  "  {label.pad_end(8)}{cells.map(cell => cell.pad_start(5)).join("")}".trim_end()
+}
+
+fn chart_cell(round: Round, place: Size, animal: Animal, beat: Beat) -> Text {
+  distances = round.walkers.map(walker => round.carousel.distance(walker.start, animal, beat))
+  if distances[place] > reach { return "- " }
+  is_nearest = distances.find_min_by(distance => distance) == place
+  "{distances[place]}{if is_nearest { "*" } else { " " }}"
+}
+
+fn plan(round: Round, hand: Hand) -> Text {
+  if not hand.choices.is_empty() { return your_list(hand.choices) }
+  limit = round.max_choices()
+  example = round.animals.first_items(limit).map(animal => animal.name).join(" ")
+  "List up to {limit.with_noun("animal", "animals")}, best first, as in: try {example}"
+}
+
+pub fn your_list(choices: [Animal]) -> Text {
+  "You'll try for the {choices.map(animal => animal.name).join(", then the ")}."
+}
+
+// Tells the scramble one try at a time, and then who ended up where.
+pub fn story(ending: Ending) -> Text {
+  var lines: List<Text> = ["*** The music stops on beat {ending.beat}! ***"]
+  for attempt in ending.scramble.attempts { lines.push("  {tell_attempt(ending, attempt)}") }
+  for place, name in ending.names {
+    if ending.claimants[place].choices.is_empty() { lines.push("  {name} just keeps walking.") }
+  }
+
+  for place, name in ending.names {
+    if ending.scramble.seats[place] is some(animal) {
+      lines.push("{name} rides the {animal.name}.")
+    }
+  }
+
+  lines.join("\n")
+}
+
+fn tell_attempt(ending: Ending, attempt: Attempt) -> Text {
+  name = ending.names[attempt.player]
+  distance = ending.claimants[attempt.player].distance(attempt.animal)
+  target = "the {attempt.animal.name} ({distance.with_noun("step", "steps")})"
+  match attempt.luck {
+    :too_far => "{name} can't reach {target}."
+    :sits => "{name} grabs {target}."
+    :displaces(rival) => {
+      "{name} bumps {ending.names[rival]} off {target}{tie_note(ending, attempt, rival)}!"
+    }
+    :beaten_by(rival) => {
+      "{name} loses {target} to {ending.names[rival]}{tie_note(ending, attempt, rival)}."
+    }
+  }
+}
+
+fn tie_note(ending: Ending, attempt: Attempt, rival: Size) -> Str {
+  distance = ending.claimants[attempt.player].distance(attempt.animal)
+  if ending.claimants[rival].distance(attempt.animal) == distance {
+    " on the tie-break"
+  } else {
+    ""
+  }
+}

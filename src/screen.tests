@@ -1,0 +1,51 @@
+import random
+
+fn sample_round() -> Round {
+  var rng = random.new(7)
+  round.deal(edit rng, :tango, ["ann", "bob", "cy", "dee"], [:bear, :camel, :dragon])
+}
+
+test "the board shows where everything starts" {
+  expect board(sample_round()) == """
+    The organ plays a contrary tango, to stop on one of beats 4 to 11.
+      inner  |. . . . . . . . . . . . . . . . . . . . . . . D | <- 2 a beat
+      middle |. . . . . . . . . . . . . . . . . . . . C . . . | -> 4 a beat
+      outer  |. . . . . . B . . . . . . . . . . . . . . . . . | <- 1 a beat
+      path   |1           2           3           4           | -> 2 a beat
+              1 bob   2 ann   3 cy   4 dee
+    """
+}
+
+test "a chart has a column for each beat that the clue leaves open" {
+  expect chart(sample_round(), "eve") is none
+  expect chart(sample_round(), "dee") == """
+    Your clue: The music stops on one of beats 7 to 9.
+    Your steps to each animal (* you'd be nearest, - out of reach):
+      beat       7    8    9
+      bear       -    -    -
+      camel      -    7    5
+      dragon     3*   5    -
+    List up to 2 animals, best first, as in: try bear camel
+    """
+}
+
+test "the story tells each try" {
+  var sample = sample_round()
+  sample.choose("ann", [:bear, :camel])
+  sample.choose("bob", [:camel, :bear])
+  sample.choose("cy", [:camel, :dragon])
+  expect story(sample.stop_music()) == """
+    *** The music stops on beat 9! ***
+      bob can't reach the camel (11 steps).
+      ann grabs the bear (3 steps).
+      cy grabs the camel (3 steps).
+      bob bumps ann off the bear (3 steps) on the tie-break!
+      ann can't reach the camel (9 steps).
+      dee just keeps walking.
+    bob rides the bear.
+    cy rides the camel.
+    """
+
+  sample.choose("dee", [:camel])
+  expect story(sample.stop_music()).contains("  dee loses the camel (5 steps) to cy.\n")
+}
