@@ -1,4 +1,5 @@
 // What a player may type.
+import ./carousel { Animal }
 
 pub const max_name_size = 12
 
@@ -13,19 +14,38 @@ fn is_name(text: Str) -> Bool {
 
 pub fn parse_name(line: [u8]) -> Name? { Name.of(line.utf8_lossy().trim().lower_ascii()) }
 
-pub type Command = who | quit
-pub type Mistake = unknown_command
+// A Request is for the hall, and the connection deals with the other commands itself.
+pub type Command = request(Request) | quit
+pub type Request = who | ready | try_for(List<Animal>)
+
+pub table Mistake | advice: Str {
+  unknown_command | "That isn't a command."
+  no_animals      | "Name your animals, best first, as in: try lion swan"
+  unknown_animal  | "There's no such animal."
+}
 
 pub fn parse(line: [u8]) -> Command fails Mistake {
-  text = line.utf8_lossy().lower_ascii()
-  match text.words().list() {
-    ["who"] => :who
+  text = line.utf8_lossy().lower_ascii().replace(",", " ")
+  words = text.words().list()
+  match words {
+    ["who"] => :request(:who)
+    ["ready"] => :request(:ready)
+    ["try"] => fail Mistake.no_animals
+    ["try", ..] => :request(:try_for(words[1..].map(word => parse_animal(word))))
     ["quit"] => :quit
     else => fail Mistake.unknown_command
   }
 }
 
+// Any start of an animal's name will do.
+fn parse_animal(word: Str) -> Animal fails Mistake {
+  Animal.all.first_where(animal => animal.name.starts_with(word)) else fail Mistake.unknown_animal
+}
+
 expect parse_name(" Ann2 ") == "ann2"
 expect parse_name(each("", "2nd", "ann lee", "abcdefghijklm", "a\rb", "zoë")) is none
-expect parse(" WHO ") == :who
+expect parse(" WHO ") == :request(:who)
 expect parse("who me") fails :unknown_command
+expect parse("try Lion, s ele") == :request(:try_for([:lion, :swan, :elephant]))
+expect parse("try lions") fails :unknown_animal
+expect parse("try ,") fails :no_animals

@@ -1,14 +1,32 @@
-// Everyone who is connected. The hall never waits or sends: it leaves letters to be delivered.
-import ./command { Name }
+// Everyone who is connected, the line for the next game, and the game in progress. The hall never
+// waits or sends: it's told the time, and leaves letters to be delivered.
+import random { Rng }
+import ./carousel { Animal }
+import ./command { Name, Request }
+import ./game { Game, max_players, min_players }
+import ./screen
+
+part hosting
 
 pub const max_guests = 100
+
+// How long the hall waits for more players, for the players' lists, and between rounds.
+pub data Timing { gathering: Duration, choosing: Duration, pause: Duration }
 
 pub data Letter { to: Name, text: Text }
 pub type JoinRefusal = name_taken | hall_full
 
-pub type Hall { guests: List<Name> = [], mail: List<Letter> = [] }
+pub type Hall {
+  timing: Timing,
+  rng: Rng,
+  guests: List<Name> = [],
+  line: List<Name> = [],  // those who are ready for the next game, in the order they said so
+  game: Game? = none,
+  pub readonly deadline: MonotonicTime? = none,  // when `advance` next has something to do
+  mail: List<Letter> = [],
+}
 
-pub fn Hall.new() -> Hall { Hall {} }
+pub fn Hall.new(timing: Timing, rng: Rng) -> Hall { Hall { timing, rng } }
 
 pub fn Hall.take_mail(edit self) -> List<Letter> { replace(edit @mail, []) }
 
@@ -17,16 +35,58 @@ pub fn Hall.join(edit self, name: Name) fails JoinRefusal {
   if @guests.size >= max_guests { fail JoinRefusal.hall_full }
   @tell_everyone("{name} arrives.")
   @guests.push(name)
-  @tell(name, "Hello, {name}.")
+  @tell(name, "Hello, {name}. Type `ready` to play the next game.")
   @who(name)
 }
 
 pub fn Hall.leave(edit self, name: Name) {
   @guests.retain(guest => guest != name)
+  @line.retain(guest => guest != name)
+  if edit @game is some(current) { current.withdraw(name) }
   @tell_everyone("{name} leaves.")
 }
 
-pub fn Hall.who(edit self, name: Name) { @tell(name, "Here: {@guests.join(", ")}.") }
+pub fn Hall.handle(edit self, name: Name, request: Request) {
+  match request {
+    :who => @who(name)
+    :ready => @ready(name)
+    :try_for(choices) => @choose(name, choices)
+  }
+}
+
+fn Hall.who(edit self, name: Name) {
+  @tell(name, "Here: {@guests.map(guest => "{guest}{@status(guest)}").join(", ")}.")
+}
+
+fn Hall.status(self, name: Name) -> Str {
+  if @line.has(name) { return " (ready)" }
+  current = @game else return ""
+  if current.still_in.has(name) {
+    " (playing)"
+  } else if current.is_out(name) {
+    " (out)"
+  } else {
+    ""
+  }
+}
+
+fn Hall.ready(edit self, name: Name) {
+  if @game is some(current) and current.still_in.has(name) {
+    return @tell(name, "! You're still in this game.")
+  }
+
+  if @line.has(name) { return @tell(name, "! You're already in line.") }
+  @line.push(name)
+  @tell_everyone("{name} is ready for the next game ({@line.size} in line, {min_players} needed).")
+}
+
+fn Hall.choose(edit self, name: Name, choices: [Animal]) {
+  edit current = @game else return @tell(name, screen.list_refusal(:not_walking))
+  is_change = current.round?.has_chosen(name) == true
+  current.choose(name, choices) catch refusal { return @tell(name, screen.list_refusal(refusal)) }
+  @tell(name, screen.your_list(choices))
+  if not is_change { @tell_everyone("{name} has chosen.") }
+}
 
 fn Hall.tell(edit self, name: Name, text: Str) { @mail.push(Letter { to: name, text }) }
 

@@ -1,4 +1,4 @@
-// carousel --listen HOST:PORT
+// carousel --listen HOST:PORT [--gathering 30s] [--choosing 60s] [--pause 15s]
 //
 // Hosts Carousel Musical Chairs for players who connect with a line-by-line client.
 
@@ -6,17 +6,23 @@ import cli
 import net
 import tasks
 import server/listener
+import ./hall { Timing }
 import ./state { Shared }
 import ./talk
 
+type Wait = Duration where it > 0s
+
 data Options is cli.Cli {
-  listen: net.Address,  // where players connect
+  listen: net.Address,    // where players connect
+  gathering: Wait = 30s,  // how long to wait for more players once four are ready
+  choosing: Wait = 60s,   // how long players have to make their lists
+  pause: Wait = 15s,      // how long the break between rounds lasts
 }
 
 // The exit code is 2 for a bad option, and 1 for any other failure.
 fn main() {
-  Options { listen: address } = cli.read<Options>("carousel")
-  with Shared = state.new() {
+  Options { listen: address, gathering, choosing, pause } = cli.read<Options>("carousel")
+  with Shared = state.new(Timing { gathering, choosing, pause }) {
     has_listened = listener.serve(
       address.host,
       address.port,
@@ -24,6 +30,7 @@ fn main() {
       port => Console.line("listening on {address.line_with_port(port)}"),
       connection => talk.handle_connection(edit connection),
       talk.send_goodbye,
+      background: state.keep_time,
     )
     if not has_listened { tasks.quit(1) }
   }

@@ -58,6 +58,10 @@ pub fn Round.place_of(self, name: Name) -> Size? {
 
 pub fn Round.hand_of(self, name: Name) -> Hand? { @walkers[try @place_of(name)].hand }
 
+pub fn Round.has_chosen(self, name: Name) -> Bool {
+  @walkers.any(walker => walker.name == name and walker.has_chosen())
+}
+
 pub type ListRefusal = not_walking | too_many(limit: Size) | not_here(Animal) | repeated(Animal)
 
 // Replaces a player's list.
@@ -127,7 +131,9 @@ fn Round.claimant(self, walker: Walker) -> Claimant {
 }
 
 // Whether somebody tried for a seat, but nobody got one.
-pub fn Ending.is_replayed(self) -> Bool { @seated().is_empty() and not @scramble.attempts.is_empty() }
+pub fn Ending.is_replayed(self) -> Bool {
+  @seated().is_empty() and not @scramble.attempts.is_empty()
+}
 
 // The names of those who got a seat, or of those who didn't.
 pub fn Ending.seated(self) -> List<Name> { @names_where(is_seated: true) }

@@ -1,7 +1,7 @@
 // How a round looks to the players.
 import ./carousel { Animal, Beat, Ring, reach, track_size, walking_speed }
 import ./command { Name }
-import ./round { Ending, Hand, Round }
+import ./round { Ending, Hand, ListRefusal, Round }
 import ./scramble { Attempt }
 
 // What everyone may see: the tune, and the carousel unrolled as it stands when the music starts.
@@ -77,6 +77,13 @@ pub fn your_list(choices: [Animal]) -> Text {
   "You'll try for the {choices.map(animal => animal.name).join(", then the ")}."
 }
 
+pub table list_refusal(refusal: ListRefusal) -> Text {
+  :not_walking      => "! You aren't in a round just now."
+  :too_many(limit)  => "! You can list {limit.with_noun("animal", "animals")} at most."
+  :not_here(animal) => "! The {animal.name} isn't on the carousel."
+  :repeated(animal) => "! You listed the {animal.name} twice."
+}
+
 // Tells the scramble one try at a time, and then who ended up where.
 pub fn story(ending: Ending) -> Text {
   var lines: List<Text> = ["*** The music stops on beat {ending.beat}! ***"]
@@ -118,3 +125,11 @@ fn tie_note(ending: Ending, attempt: Attempt, rival: Size) -> Str {
     ""
   }
 }
+
+pub fn verdict(ending: Ending) -> Text {
+  if ending.is_replayed() { return "Nobody got a seat, so nobody is out." }
+  out = ending.standing()
+  if out.is_empty() { "Everyone got a seat." } else { "Out: {out.join(", ")}." }
+}
+
+pub fn seconds(time: Duration) -> Text { time.ms().ceil_div(1000).with_noun("second", "seconds") }

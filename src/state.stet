@@ -1,12 +1,14 @@
 // What the connections share: the hall, and an outbox for each guest. Only a guest's own task
 // writes to its socket, so one that stops reading delays nobody else.
+import random
 import shared_state { SharedState, Table, Tx, Visitor }
 import tasks
 import ./command { Name }
-import ./hall { Hall }
+import ./hall { Hall, Timing }
 
 const max_outbox_size = 64 << 10  // A guest who falls further behind than this is disconnected.
 const mail_arrived = tasks.Notify.new()
+const deadline_moved = tasks.Notify.new()
 
 // What a guest has yet to be sent. If `is_last` is set, its connection ends after that.
 pub data Outbox { text: Text = "", is_last: Bool = false }
@@ -16,14 +18,38 @@ pub type State { hall: Hall, outboxes: Table<Text, Outbox> = Table() }
 
 fn State.visit_tables(edit self, edit visitor: Visitor) { @outboxes.visit(edit visitor) }
 
-pub fn new() -> SharedState<State> { shared_state.new(State { hall: Hall() }, State.visit_tables) }
+pub fn new(timing: Timing) -> SharedState<State> {
+  rng = random.new(Random.below(Int.max_value()))
+  shared_state.new(State { hall: Hall(timing, rng) }, State.visit_tables)
+}
 
-// Changes the hall and delivers its mail as one step. If `change` fails, nothing happens.
+// Changes the hall, does what that makes due and delivers the mail, all as one step. If `change`
+// fails, nothing happens.
 pub fn change_hall<E>(change: pure fn(edit Hall) fails E) fails E {
   shared_state.change(Shared, (state, tx) => {
     change(edit state.hall)
-    state.deliver_mail(edit tx)
+    state.catch_up(edit tx, Clock.monotonic())
   })
+}
+
+// Advances the hall at each of its deadlines, until it's canceled.
+pub fn keep_time() {
+  while not tasks.is_canceled() {
+    deadline = next_deadline()
+    timeout = if deadline is some(time) { time - Clock.monotonic() } else { forever }
+    if not deadline_moved.wait_until(timeout, () => next_deadline() != deadline) {
+      change_hall(_ => {})
+    }
+  }
+}
+
+fn next_deadline() -> MonotonicTime? { shared_state.read(Shared, state => state.hall.deadline) }
+
+fn State.catch_up(edit self, edit tx: Tx, now: MonotonicTime) {
+  deadline = @hall.deadline
+  @hall.advance(now)
+  if @hall.deadline != deadline { tx.wake_all(deadline_moved) }
+  @deliver_mail(edit tx)
 }
 
 fn State.deliver_mail(edit self, edit tx: Tx) {
@@ -60,7 +86,7 @@ pub fn join(name: Name) -> Guest {
 fn leave(name: Name) {
   shared_state.change(Shared, (state, tx) => {
     state.hall.leave(name)
-    state.deliver_mail(edit tx)
+    state.catch_up(edit tx, Clock.monotonic())
     state.outboxes.remove(name)
   })
 }

@@ -23,13 +23,13 @@ pub fn handle_connection(edit connection: listener.Connection) {
 
     line = next_line(edit connection, guest.name) else continue
     if line.trim().is_empty() { continue }
-    typed = command.parse(line) catch _ {
-      connection.send("! That isn't a command.\n")
+    typed = command.parse(line) catch mistake {
+      connection.send("! {mistake.advice}\n")
       continue
     }
 
     match typed {
-      :who => state.change_hall(hall => hall.who(guest.name))
+      :request(request) => state.change_hall(hall => hall.handle(guest.name, request))
       :quit => return connection.send("Goodbye.\n")
     }
   }

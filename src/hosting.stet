@@ -1,0 +1,80 @@
+// What the hall does by itself: it starts games, and starts and stops the music.
+part of hall
+
+// Does whatever is due. Call it after every change, and at the deadline.
+pub fn Hall.advance(edit self, now: MonotonicTime) {
+  if @game is some(current) and not current.is_over() {
+    is_due = @is_past_deadline(now)
+    if current.round is some(playing) {
+      if is_due or playing.walkers.all(walker => walker.has_chosen()) { @stop_music(now) }
+    } else if is_due {
+      @start_round(now)
+    }
+  }
+
+  if @game is some(current) and current.is_over() { @end_game(current.still_in.first()) }
+  if @game is none { @gather(now) }
+}
+
+fn Hall.is_past_deadline(self, now: MonotonicTime) -> Bool {
+  @deadline is some(time) and now >= time
+}
+
+// Once there are enough players, waits a while for any other guests to get in line.
+fn Hall.gather(edit self, now: MonotonicTime) {
+  if @line.size < min_players {
+    if @deadline.take() is not none { @tell_everyone("The game is on hold for want of players.") }
+  } else if @line.size >= min(@guests.size, max_players) or @is_past_deadline(now) {
+    players = copy @line.first_items(max_players)
+    @line.remove_range(0, players.size)
+    @game = game.start(edit @rng, players)
+    @announce_round(now)
+  } else if @deadline is none {
+    @deadline = now + @timing.gathering
+    @tell_everyone(
+      "The game starts in {screen.seconds(@timing.gathering)}. Type `ready` to be in it."
+    )
+  }
+}
+
+fn Hall.start_round(edit self, now: MonotonicTime) {
+  edit current = @game else panic("there's no game")
+  changeover = current.start_round(edit @rng)
+  for animal in changeover.removed {
+    @tell_everyone("The attendant takes away the {animal.name}.")
+  }
+
+  @announce_round(now)
+}
+
+fn Hall.announce_round(edit self, now: MonotonicTime) {
+  @deadline = now + @timing.choosing
+  for guest in copy @guests { @show_round(guest, now) }
+}
+
+fn Hall.show_round(edit self, name: Name, now: MonotonicTime) {
+  current = @game else panic("there's no game")
+  playing = current.round else panic("the music isn't playing")
+  deadline = @deadline else panic("a round has no deadline")
+  @tell(name, "\n=== Round {current.round_number} ===\n{screen.board(playing)}")
+  if screen.chart(playing, name) is some(chart) { @tell(name, chart) }
+  @tell(name, "The music stops when everyone has chosen, or in {screen.seconds(deadline - now)}.")
+}
+
+fn Hall.stop_music(edit self, now: MonotonicTime) {
+  edit current = @game else panic("there's no game")
+  ending = current.stop_music()
+  is_over = current.is_over()
+  @tell_everyone("\n{screen.story(ending)}\n{screen.verdict(ending)}")
+  if is_over { return }
+
+  @deadline = now + @timing.pause
+  @tell_everyone("The next round starts in {screen.seconds(@timing.pause)}.")
+}
+
+fn Hall.end_game(edit self, winner: Name?) {
+  result = if winner is some(name) { "{name} wins the game!" } else { "Nobody wins this game." }
+  @tell_everyone("{result} Type `ready` to play the next one.")
+  @game = none
+  @deadline = none
+}
