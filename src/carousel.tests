@@ -4,6 +4,7 @@ test "the rings of every tune turn at different speeds" {
 }
 
 expect Set.of(Animal.all.map(animal => animal.name[0])).size == Animal.all.size
+expect Set.of(Tune.all.map(tune => tune.name[0])).size == Tune.all.size
 expect Tune.waltz.beats() == [5, 6, 7, 8, 9, 10, 11, 12]
 
 // In five beats of the waltz, the player walks to mark 10 and the swan turns past 23 to mark 4.

@@ -1,5 +1,5 @@
 // What a player may type.
-import ./carousel { Animal }
+import ./carousel { Animal, Tune }
 
 pub const max_name_size = 12
 
@@ -16,12 +16,13 @@ pub fn parse_name(line: [u8]) -> Name? { Name.of(line.utf8_lossy().trim().lower_
 
 // A Request is for the hall, and the connection deals with the other commands itself.
 pub type Command = request(Request) | quit
-pub type Request = who | ready | try_for(List<Animal>)
+pub type Request = who | ready | try_for(List<Animal>) | vote(Tune)
 
 pub table Mistake | advice: Str {
   unknown_command | "That isn't a command."
   no_animals      | "Name your animals, best first, as in: try lion swan"
   unknown_animal  | "There's no such animal."
+  unknown_tune    | "Name one tune, as in: vote tango"
 }
 
 pub fn parse(line: [u8]) -> Command fails Mistake {
@@ -32,6 +33,8 @@ pub fn parse(line: [u8]) -> Command fails Mistake {
     ["ready"] => :request(:ready)
     ["try"] => fail Mistake.no_animals
     ["try", ..] => :request(:try_for(words[1..].map(word => parse_animal(word))))
+    ["vote", word] => :request(:vote(parse_tune(word)))
+    ["vote", ..] => fail Mistake.unknown_tune
     ["quit"] => :quit
     else => fail Mistake.unknown_command
   }
@@ -42,6 +45,10 @@ fn parse_animal(word: Str) -> Animal fails Mistake {
   Animal.all.first_where(animal => animal.name.starts_with(word)) else fail Mistake.unknown_animal
 }
 
+fn parse_tune(word: Str) -> Tune fails Mistake {
+  Tune.all.first_where(tune => tune.name.starts_with(word)) else fail Mistake.unknown_tune
+}
+
 expect parse_name(" Ann2 ") == "ann2"
 expect parse_name(each("", "2nd", "ann lee", "abcdefghijklm", "a\rb", "zoë")) is none
 expect parse(" WHO ") == :request(:who)
@@ -49,3 +56,5 @@ expect parse("who me") fails :unknown_command
 expect parse("try Lion, s ele") == :request(:try_for([:lion, :swan, :elephant]))
 expect parse("try lions") fails :unknown_animal
 expect parse("try ,") fails :no_animals
+expect parse("vote gal") == :request(:vote(:galop))
+expect parse(each("vote", "vote jig", "vote waltz tango")) fails :unknown_tune

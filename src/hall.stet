@@ -1,7 +1,7 @@
 // Everyone who is connected, the line for the next game, and the game in progress. The hall never
 // waits or sends: it's told the time, and leaves letters to be delivered.
 import random { Rng }
-import ./carousel { Animal }
+import ./carousel { Animal, Tune }
 import ./command { Name, Request }
 import ./game { Game, max_players, min_players }
 import ./screen
@@ -51,6 +51,7 @@ pub fn Hall.handle(edit self, name: Name, request: Request) {
     :who => @who(name)
     :ready => @ready(name)
     :try_for(choices) => @choose(name, choices)
+    :vote(tune) => @vote(name, tune)
   }
 }
 
@@ -86,6 +87,18 @@ fn Hall.choose(edit self, name: Name, choices: [Animal]) {
   current.choose(name, choices) catch refusal { return @tell(name, screen.list_refusal(refusal)) }
   @tell(name, screen.your_list(choices))
   if not is_change { @tell_everyone("{name} has chosen.") }
+}
+
+fn Hall.vote(edit self, name: Name, tune: Tune) {
+  is_counted = edit @game is some(current) and current.vote(name, tune)
+  @tell(
+    name,
+    if is_counted {
+      "You vote for the {tune.name}."
+    } else {
+      "! Only players who are out can vote."
+    },
+  )
 }
 
 fn Hall.tell(edit self, name: Name, text: Str) { @mail.push(Letter { to: name, text }) }

@@ -44,6 +44,10 @@ fn Hall.start_round(edit self, now: MonotonicTime) {
     @tell_everyone("The attendant takes away the {animal.name}.")
   }
 
+  if changeover.votes > 0 {
+    @tell_everyone("The next tune was chosen with {changeover.votes.with_noun("vote", "votes")}.")
+  }
+
   @announce_round(now)
 }
 
@@ -65,10 +69,12 @@ fn Hall.stop_music(edit self, now: MonotonicTime) {
   edit current = @game else panic("there's no game")
   ending = current.stop_music()
   is_over = current.is_over()
+  voters = current.players.filter(name => current.is_out(name))
   @tell_everyone("\n{screen.story(ending)}\n{screen.verdict(ending)}")
   if is_over { return }
 
   @deadline = now + @timing.pause
+  for voter in voters { @tell(voter, screen.ballot()) }
   @tell_everyone("The next round starts in {screen.seconds(@timing.pause)}.")
 }
 

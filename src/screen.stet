@@ -1,5 +1,5 @@
 // How a round looks to the players.
-import ./carousel { Animal, Beat, Ring, reach, track_size, walking_speed }
+import ./carousel { Animal, Beat, Ring, Tune, reach, track_size, walking_speed }
 import ./command { Name }
 import ./round { Ending, Hand, ListRefusal, Round }
 import ./scramble { Attempt }
@@ -130,6 +130,16 @@ pub fn verdict(ending: Ending) -> Text {
   if ending.is_replayed() { return "Nobody got a seat, so nobody is out." }
   out = ending.standing()
   if out.is_empty() { "Everyone got a seat." } else { "Out: {out.join(", ")}." }
+}
+
+pub fn ballot() -> Text {
+  var lines: List<Text> = ["You're out, so you help choose the next tune, as in: vote tango"]
+  for tune in Tune.all {
+    speeds = Ring.all.map(ring => "{ring.name} {tune.speed(ring)}").join(", ")
+    lines.push("  {tune.name.pad_end(9)}{tune.mood.pad_end(10)}ring speeds: {speeds}")
+  }
+
+  lines.join("\n")
 }
 
 pub fn seconds(time: Duration) -> Text { time.ms().ceil_div(1000).with_noun("second", "seconds") }

@@ -1,0 +1,80 @@
+const timing = Timing { gathering: 30s, choosing: 60s, pause: 15s }
+
+// A hall with a clock of its own, which keeps all that each guest is sent.
+type Fair { hall: Hall, now: MonotonicTime, heard: Map<Text, Text> = Map() }
+
+fn Fair.new(seed: Int) -> Fair {
+  Fair { hall: Hall(timing, random.new(seed)), now: MonotonicTime.distant_past() }
+}
+
+fn Fair.catch_up(edit self) {
+  @hall.advance(@now)
+  for letter in @hall.take_mail() { @heard.get_or_insert(letter.to, "").add("{letter.text}\n") }
+}
+
+fn Fair.wait(edit self, time: Duration) {
+  @now += time
+  @catch_up()
+}
+
+fn Fair.ask(edit self, name: Name, request: Request) {
+  @hall.handle(name, request)
+  @catch_up()
+}
+
+// Returns what a guest has been sent since the last call.
+fn Fair.read(edit self, name: Name) -> Text { @heard.swap_remove(name) else "" }
+
+fn Fair.game(self) -> read Game { @hall.game else panic("there's no game") }
+
+fn guest(number: Int) -> Name { "guest{number}" }
+
+// Everyone arrives, and then the first `ready` of them get in line.
+fn fair_with(seed: Int, guests: Size, ready: Size) -> Fair {
+  var fair = Fair(seed)
+  for number in 0..guests {
+    fair.hall.join(guest(number)) catch _ { panic("couldn't join") }
+  }
+
+  for number in 0..ready { fair.ask(guest(number), :ready) }
+  fair
+}
+
+test "three players aren't enough, even if a fourth was ready for a while" {
+  var fair = fair_with(1, guests: 5, ready: 4)
+  fair.hall.leave(guest(0))
+  fair.wait(1h)
+  expect fair.hall.game is none and fair.hall.deadline is none
+  expect fair.read(guest(1)).ends_with("The game is on hold for want of players.\n")
+}
+
+test "ten play at once, and those after them play the next game" {
+  var fair = fair_with(1, guests: 15, ready: 14)
+  expect fair.game().players == List.filled_by(10, guest)
+  fair.wait(60s)
+  fair.wait(30s)
+  expect fair.game().players == List.filled_by(4, number => guest(10 + number))
+}
+
+test "players who are out are asked for the next tune, and nobody else is" {
+  var fair = fair_with(1, guests: 11, ready: 10)
+  for number in 0..9 {
+    fair.ask(guest(number), :try_for(copy Animal.all[number % 7..][..3]))
+  }
+
+  fair.wait(60s)
+  survivor = fair.game().still_in[0]
+  expect fair.read(guest(9)).contains("vote tango")
+  for name in [survivor, guest(10)] {
+    expect not fair.read(name).contains("vote")
+    fair.ask(name, :vote(:galop))
+    expect fair.read(name) == "! Only players who are out can vote.\n"
+  }
+
+  fair.ask(guest(9), :vote(:tango))
+  fair.wait(14s)
+  expect fair.read(guest(9)) == "You vote for the tango.\n"
+  fair.wait(1s)
+  expect fair.read(survivor)
+    .contains("1 vote.\n\n=== Round 2 ===\nThe organ plays a contrary tango")
+}
