@@ -15,11 +15,11 @@ fn is_name(text: Str) -> Bool {
 pub fn parse_name(line: [u8]) -> Name? { Name.of(line.utf8_lossy().trim().lower_ascii()) }
 
 // A Request is for the hall, and the connection deals with the other commands itself.
-pub type Command = request(Request) | quit
-pub type Request = who | ready | try_for(List<Animal>) | vote(Tune)
+pub type Command = request(Request) | help | quit
+pub type Request = who | look | ready | try_for(List<Animal>) | vote(Tune)
 
 pub table Mistake | advice: Str {
-  unknown_command | "That isn't a command."
+  unknown_command | "That isn't a command. Type `help` to see them."
   no_animals      | "Name your animals, best first, as in: try lion swan"
   unknown_animal  | "There's no such animal."
   unknown_tune    | "Name one tune, as in: vote tango"
@@ -30,11 +30,13 @@ pub fn parse(line: [u8]) -> Command fails Mistake {
   words = text.words().list()
   match words {
     ["who"] => :request(:who)
+    ["look"] => :request(:look)
     ["ready"] => :request(:ready)
     ["try"] => fail Mistake.no_animals
     ["try", ..] => :request(:try_for(words[1..].map(word => parse_animal(word))))
     ["vote", word] => :request(:vote(parse_tune(word)))
     ["vote", ..] => fail Mistake.unknown_tune
+    ["help" | "?"] => :help
     ["quit"] => :quit
     else => fail Mistake.unknown_command
   }

@@ -35,8 +35,9 @@ pub fn Hall.join(edit self, name: Name) fails JoinRefusal {
   if @guests.size >= max_guests { fail JoinRefusal.hall_full }
   @tell_everyone("{name} arrives.")
   @guests.push(name)
-  @tell(name, "Hello, {name}. Type `ready` to play the next game.")
+  @tell(name, "Hello, {name}. Type `help` for the rules, or `ready` to play the next game.")
   @who(name)
+  if @game is not none { @tell(name, "A game is under way. Type `look` to see it.") }
 }
 
 pub fn Hall.leave(edit self, name: Name) {
@@ -46,9 +47,10 @@ pub fn Hall.leave(edit self, name: Name) {
   @tell_everyone("{name} leaves.")
 }
 
-pub fn Hall.handle(edit self, name: Name, request: Request) {
+pub fn Hall.handle(edit self, name: Name, request: Request, now: MonotonicTime) {
   match request {
     :who => @who(name)
+    :look => @look(name, now)
     :ready => @ready(name)
     :try_for(choices) => @choose(name, choices)
     :vote(tune) => @vote(name, tune)
@@ -69,6 +71,16 @@ fn Hall.status(self, name: Name) -> Str {
   } else {
     ""
   }
+}
+
+fn Hall.look(edit self, name: Name, now: MonotonicTime) {
+  if @game?.round is not none { return @show_round(name, now) }
+  next = if @game is none { "The game" } else { "The next round" }
+  @tell(name, match @deadline {
+    some(time) => "{next} starts in {screen.seconds(time - now)}."
+    none =>
+      "A game needs {min_players} players who have typed `ready`, and has {@line.size} so far."
+  })
 }
 
 fn Hall.ready(edit self, name: Name) {

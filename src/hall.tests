@@ -18,12 +18,19 @@ fn Fair.wait(edit self, time: Duration) {
 }
 
 fn Fair.ask(edit self, name: Name, request: Request) {
-  @hall.handle(name, request)
+  @hall.handle(name, request, @now)
   @catch_up()
 }
 
 // Returns what a guest has been sent since the last call.
 fn Fair.read(edit self, name: Name) -> Text { @heard.swap_remove(name) else "" }
+
+fn Fair.look(edit self, name: Name) -> Text {
+  @catch_up()
+  _ = @read(name)
+  @ask(name, :look)
+  @read(name)
+}
 
 fn Fair.game(self) -> read Game { @hall.game else panic("there's no game") }
 
@@ -77,4 +84,26 @@ test "players who are out are asked for the next tune, and nobody else is" {
   fair.wait(1s)
   expect fair.read(survivor)
     .contains("1 vote.\n\n=== Round 2 ===\nThe organ plays a contrary tango")
+}
+
+test "look says what the hall is waiting for, and for how long" {
+  var fair = fair_with(1, guests: 11, ready: 3)
+  expect fair.look(guest(0)) == "A game needs 4 players who have typed `ready`, and has 3 so far.\n"
+  for number in 3..9 { fair.ask(guest(number), :ready) }
+  fair.wait(29.5s)
+  expect fair.look(guest(0)) == "The game starts in 1 second.\n"
+
+  fair.wait(0.5s)
+  for number in 1..9 {
+    fair.ask(guest(number), :try_for(copy Animal.all[number % 6..][..3]))
+  }
+
+  fair.wait(20s)
+  expect fair.look(guest(6)).ends_with("""
+    You'll try for the bear, then the camel, then the dragon.
+    The music stops when everyone has chosen, or in 40 seconds.\n
+    """)
+
+  fair.wait(40s)
+  expect fair.look(guest(10)) == "The next round starts in 15 seconds.\n"
 }

@@ -143,3 +143,13 @@ test "the last player who is still connected wins" with scenarios {
     expect receive("ann").contains("ann wins the game!")
   })
 }
+
+test "a latecomer can read the rules and watch the game" with scenarios {
+  with_server(() => {
+    _ = start_game(four)
+    expect send("eve", "eve\n").ends_with("A game is under way. Type `look` to see it.\n")
+    expect send("eve", "help\n").contains("You can dash 7 steps")
+    watched = send("eve", "look\n")
+    expect watched.contains("=== Round 1 ===") and not watched.contains("clue")
+  })
+}

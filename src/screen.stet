@@ -1,8 +1,26 @@
-// How a round looks to the players.
+// How the game looks to the players.
 import ./carousel { Animal, Beat, Ring, Tune, reach, track_size, walking_speed }
 import ./command { Name }
 import ./round { Ending, Hand, ListRefusal, Round }
 import ./scramble { Attempt }
+
+pub fn help() -> Text {
+  """
+    You walk beside a carousel that has one animal too few. Only you see your clue
+    about when the music will stop, and the list of animals that you'll try for.
+    When it stops, the nearest claimant takes each animal, and the others fall back
+    on their next choices. A tie goes to the lower number on the path.
+    You can dash {reach} steps, either way round. The middle ring is one step farther in
+    than the outer, and the inner ring is two.
+    Whoever is left standing is out, and votes on the tunes. The last rider wins.
+      ready          get in line for the next game
+      try lion swan  list your animals, best first (`try l s` will do)
+      vote tango     help choose the next tune, once you're out
+      look           see the round again
+      who            see who is here
+      quit           leave
+    """
+}
 
 // What everyone may see: the tune, and the carousel unrolled as it stands when the music starts.
 pub fn board(round: Round) -> Text {

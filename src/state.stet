@@ -25,10 +25,11 @@ pub fn new(timing: Timing) -> SharedState<State> {
 
 // Changes the hall, does what that makes due and delivers the mail, all as one step. If `change`
 // fails, nothing happens.
-pub fn change_hall<E>(change: pure fn(edit Hall) fails E) fails E {
+pub fn change_hall<E>(change: pure fn(edit Hall, MonotonicTime) fails E) fails E {
   shared_state.change(Shared, (state, tx) => {
-    change(edit state.hall)
-    state.catch_up(edit tx, Clock.monotonic())
+    now = Clock.monotonic()
+    change(edit state.hall, now)
+    state.catch_up(edit tx, now)
   })
 }
 
@@ -38,7 +39,7 @@ pub fn keep_time() {
     deadline = next_deadline()
     timeout = if deadline is some(time) { time - Clock.monotonic() } else { forever }
     if not deadline_moved.wait_until(timeout, () => next_deadline() != deadline) {
-      change_hall(_ => {})
+      change_hall((_, _) => {})
     }
   }
 }
@@ -79,7 +80,7 @@ pub fn take_outbox(name: Name) -> Outbox {
 pub unique type Guest { pub readonly name: Name } cleanup leave(name)
 
 pub fn join(name: Name) -> Guest {
-  change_hall(hall => hall.join(name))
+  change_hall((hall, _) => hall.join(name))
   Guest { name }
 }
 

@@ -3,6 +3,7 @@ import net
 import tasks
 import server/listener
 import ./command { Name, max_name_size }
+import ./screen
 import ./state { Guest }
 
 const max_line_size = 256
@@ -29,7 +30,8 @@ pub fn handle_connection(edit connection: listener.Connection) {
     }
 
     match typed {
-      :request(request) => state.change_hall(hall => hall.handle(guest.name, request))
+      :request(request) => state.change_hall((hall, now) => hall.handle(guest.name, request, now))
+      :help => connection.send("{screen.help()}\n")
       :quit => return connection.send("Goodbye.\n")
     }
   }
