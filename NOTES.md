@@ -7,6 +7,9 @@
   seat for everyone.
 - **May a list name every animal?** If it could, whether you get a seat wouldn't depend on your
   list or your clue at all. So a list holds three animals, or two once four or fewer are left.
+- **How fast do players walk?** Each secretly picks one of three paces, along with their list. The
+  spec doesn't ask for that, but nearly every game ends with two players and one animal, and
+  without it they'd have nothing to decide.
 - **Who wins a tie in distance?** The player with the lower number. Numbers are drawn each round.
 - **What if nobody gets a seat?** Nobody is out, and the round is played again with the same
   animals. If nobody even listed an animal, the game is called off.
@@ -17,7 +20,7 @@
 3. I never miss a listed animal within reach while it stays empty or goes to someone farther away,
    unless I got one that I preferred.
 4. Every clue about the music is true.
-5. Nobody sees my clue or my list, or when the music will stop, before it stops.
+5. Nobody sees my clue, my list or my pace, or when the music will stop, before it stops.
 6. A game starts with four to ten players, and each round starts with one animal too few. If I get
    a seat I stay in, and once I'm out I get a vote on the tune but never a seat.
 7. A player who goes silent, stops reading or disconnects can't hold up the game.

@@ -2,12 +2,18 @@
 
 // Players and rings all go round past the same marks, which are a step apart.
 pub const track_size = 24
-pub const reach = 7          // the most steps that a player can dash when the music stops
-pub const walking_speed = 2  // in steps a beat, like the speeds of the rings
+pub const reach = 7  // the most steps that a player can dash when the music stops
 
 pub type Mark = Int where 0 <= it < track_size
 pub type Beat = Int where 0 <= it <= 16
 pub type Speed = Int where -8 <= it <= 8  // A ring with a negative speed turns backward.
+
+// How fast a player walks. Like a ring's, this speed is in steps a beat.
+pub table Pace | speed: Size {
+  slow         | 1
+  steady       | 2
+  fast         | 3
+}
 
 // `depth` is how many steps it takes to get in to the ring from the path.
 pub table Ring | depth: Size {
@@ -33,7 +39,7 @@ pub table Animal | ring: Ring | pole: Mark {
 // A tune sets the speed of each ring, and stops on one of eight beats.
 pub table Tune | first_beat: Beat | outer: Speed | middle: Speed | inner: Speed | mood: Str {
   lullaby      | 3                | 1            | 3             | 4            | "gentle"
-  waltz        | 5                | 3            | 4             | 5            | "steady"
+  waltz        | 5                | 3            | 4             | 5            | "lilting"
   tango        | 4                | -1           | 4             | -2           | "contrary"
   galop        | 7                | 5            | 7             | 6            | "wild"
 }
@@ -77,7 +83,7 @@ fn steps_between(from: Mark, to: Mark) -> Size {
 }
 
 // How far a player who set out from `start` is from an animal, if the music stops on this beat.
-pub fn Carousel.distance(self, start: Mark, animal: Animal, beat: Beat) -> Size {
-  player = (start + walking_speed * beat) % track_size
+pub fn Carousel.distance(self, start: Mark, pace: Pace, animal: Animal, beat: Beat) -> Size {
+  player = (start + pace.speed * beat) % track_size
   steps_between(player, @mark_of(animal, beat)) + animal.ring.depth
 }

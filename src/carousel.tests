@@ -8,24 +8,25 @@ expect Set.of(Tune.all.map(tune => tune.name[0])).size == Tune.all.size
 expect Tune.waltz.beats() == [5, 6, 7, 8, 9, 10, 11, 12]
 
 // In five beats of the waltz, the player walks to mark 10 and the swan turns past 23 to mark 4.
-expect Carousel { tune: :waltz, turns: [0, 0, 11] }.distance(0, :swan, 5) == 6 + 2
+expect Carousel { tune: :waltz, turns: [0, 0, 11] }.distance(0, :steady, :swan, 5) == 6 + 2
 
 // In four beats of the tango, the player walks to mark 1 and the bear turns back to mark 22.
-expect Carousel { tune: :tango, turns: [2, 0, 0] }.distance(17, :bear, 4) == 3
+expect Carousel { tune: :tango, turns: [2, 0, 0] }.distance(17, :steady, :bear, 4) == 3
 
 test "a distance matches walking it a step at a time" (
   carousel: Carousel,
   start: Mark,
+  pace: Pace,
   animal: Animal,
   beat: Beat,
 ) {
   var player: Int = start, seat: Int = (carousel.turns[animal.ring.depth] + animal.pole) % 24
   for _ in 0..beat {
-    player = (player + walking_speed) % 24
+    player = (player + pace.speed) % 24
     seat = (seat + 24 + carousel.tune.speed(animal.ring)) % 24
   }
 
   var steps = 0
   while (player + steps) % 24 != seat and (seat + steps) % 24 != player { steps += 1 }
-  expect carousel.distance(start, animal, beat) == steps + animal.ring.depth
+  expect carousel.distance(start, pace, animal, beat) == steps + animal.ring.depth
 }

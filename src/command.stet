@@ -1,5 +1,5 @@
 // What a player may type.
-import ./carousel { Animal, Tune }
+import ./carousel { Animal, Pace, Tune }
 
 pub const max_name_size = 12
 
@@ -16,12 +16,13 @@ pub fn parse_name(line: [u8]) -> Name? { Name.of(line.utf8_lossy().trim().lower_
 
 // A Request is for the hall, and the connection deals with the other commands itself.
 pub type Command = request(Request) | help | quit
-pub type Request = who | look | ready | try_for(List<Animal>) | vote(Tune)
+pub type Request = who | look | ready | try_for(List<Animal>, Pace) | vote(Tune)
 
 pub table Mistake | advice: Str {
   unknown_command | "That isn't a command. Type `help` to see them."
   no_animals      | "Name your animals, best first, as in: try lion swan"
   unknown_animal  | "There's no such animal."
+  two_paces       | "You can only walk at one pace."
   unknown_tune    | "Name one tune, as in: vote tango"
 }
 
@@ -32,14 +33,22 @@ pub fn parse(line: [u8]) -> Command fails Mistake {
     ["who"] => :request(:who)
     ["look"] => :request(:look)
     ["ready"] => :request(:ready)
-    ["try"] => fail Mistake.no_animals
-    ["try", ..] => :request(:try_for(words[1..].map(word => parse_animal(word))))
+    ["try", ..] => :request(parse_try(words[1..]))
     ["vote", word] => :request(:vote(parse_tune(word)))
     ["vote", ..] => fail Mistake.unknown_tune
     ["help" | "?"] => :help
     ["quit"] => :quit
     else => fail Mistake.unknown_command
   }
+}
+
+// A pace may stand anywhere among the animals. It's spelled out, since `s` and `f` are animals.
+fn parse_try(words: [Str]) -> Request fails Mistake {
+  paces = words.filter_map(word => Pace.from_name(word))
+  if paces.size > 1 { fail Mistake.two_paces }
+  animals = words.filter(word => Pace.from_name(word) is none).map(word => parse_animal(word))
+  if animals.is_empty() { fail Mistake.no_animals }
+  :try_for(animals, paces.first() else :steady)
 }
 
 // Any start of an animal's name will do.
@@ -55,8 +64,10 @@ expect parse_name(" Ann2 ") == "ann2"
 expect parse_name(each("", "2nd", "ann lee", "abcdefghijklm", "a\rb", "zoë")) is none
 expect parse(" WHO ") == :request(:who)
 expect parse("who me") fails :unknown_command
-expect parse("try Lion, s ele") == :request(:try_for([:lion, :swan, :elephant]))
+expect parse("try Lion, s ele") == :request(:try_for([:lion, :swan, :elephant], :steady))
+expect parse(each("try f fast", "try fast f")) == :request(:try_for([:frog], :fast))
+expect parse("try slow lion fast") fails :two_paces
 expect parse("try lions") fails :unknown_animal
-expect parse("try ,") fails :no_animals
+expect parse(each("try", "try ,", "try slow")) fails :no_animals
 expect parse("vote gal") == :request(:vote(:galop))
 expect parse(each("vote", "vote jig", "vote waltz tango")) fails :unknown_tune

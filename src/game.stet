@@ -1,6 +1,6 @@
 // A whole game: rounds with a break after each, until one player is left.
 import random { Rng }
-import ./carousel { Animal, Tune }
+import ./carousel { Animal, Pace, Tune }
 import ./command { Name }
 import ./round { Ending, ListRefusal, Round }
 
@@ -43,9 +43,9 @@ pub fn Game.is_out(self, name: Name) -> Bool { @players.has(name) and not @still
 // If anyone is still in at that point, they've won.
 pub fn Game.is_over(self) -> Bool { @still_in.size <= 1 }
 
-pub fn Game.choose(edit self, name: Name, choices: [Animal]) fails ListRefusal {
+pub fn Game.choose(edit self, name: Name, choices: [Animal], pace: Pace) fails ListRefusal {
   edit playing = @round else fail ListRefusal.not_walking
-  playing.choose(name, choices)
+  playing.choose(name, choices, pace)
 }
 
 // Puts out everyone who is left standing. If that's everyone, they get another go, unless none of

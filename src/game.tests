@@ -5,7 +5,7 @@ type PlayerCount = Int where 4 <= it <= 10
 fn Game.everyone_tries(edit self, edit rng: Rng) {
   limit = @round?.max_choices() else panic("no round")
   for name in copy @still_in {
-    @choose(name, rng.sample(@animals, limit)) catch _ { panic("refused") }
+    @choose(name, rng.sample(@animals, limit), Pace.all[rng.below(3)]) catch _ { panic("refused") }
   }
 }
 
@@ -58,7 +58,7 @@ test "those who are out elect the tune, with one vote each" (seed: Int) {
 
   expect game.start_round(edit rng).votes == 2
   expect game.round?.carousel.tune == :galop and game.votes_for(:galop) == 0
-  expect game.choose(out[0], [game.animals[0]]) fails :not_walking
+  expect game.choose(out[0], [game.animals[0]], :steady) fails :not_walking
 }
 
 test "chance settles a tied vote" {

@@ -1,7 +1,7 @@
 // Everyone who is connected, the line for the next game, and the game in progress. The hall never
 // waits or sends: it's told the time, and leaves letters to be delivered.
 import random { Rng }
-import ./carousel { Animal, Tune }
+import ./carousel { Animal, Pace, Tune }
 import ./command { Name, Request }
 import ./game { Game, max_players, min_players }
 import ./screen
@@ -52,7 +52,7 @@ pub fn Hall.handle(edit self, name: Name, request: Request, now: MonotonicTime) 
     :who => @who(name)
     :look => @look(name, now)
     :ready => @ready(name)
-    :try_for(choices) => @choose(name, choices)
+    :try_for(choices, pace) => @choose(name, choices, pace)
     :vote(tune) => @vote(name, tune)
   }
 }
@@ -93,11 +93,14 @@ fn Hall.ready(edit self, name: Name) {
   @tell_everyone("{name} is ready for the next game ({@line.size} in line, {min_players} needed).")
 }
 
-fn Hall.choose(edit self, name: Name, choices: [Animal]) {
+fn Hall.choose(edit self, name: Name, choices: [Animal], pace: Pace) {
   edit current = @game else return @tell(name, screen.list_refusal(:not_walking))
   is_change = current.round?.has_chosen(name) == true
-  current.choose(name, choices) catch refusal { return @tell(name, screen.list_refusal(refusal)) }
-  @tell(name, screen.your_list(choices))
+  current.choose(name, choices, pace) catch refusal {
+    return @tell(name, screen.list_refusal(refusal))
+  }
+
+  @tell(name, screen.your_plan(choices, pace))
   if not is_change { @tell_everyone("{name} has chosen.") }
 }
 

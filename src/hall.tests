@@ -66,7 +66,7 @@ test "ten play at once, and those after them play the next game" {
 test "players who are out are asked for the next tune, and nobody else is" {
   var fair = fair_with(1, guests: 11, ready: 10)
   for number in 0..9 {
-    fair.ask(guest(number), :try_for(copy Animal.all[number % 7..][..3]))
+    fair.ask(guest(number), :try_for(copy Animal.all[number % 7..][..3], :steady))
   }
 
   fair.wait(60s)
@@ -95,12 +95,12 @@ test "look says what the hall is waiting for, and for how long" {
 
   fair.wait(0.5s)
   for number in 1..9 {
-    fair.ask(guest(number), :try_for(copy Animal.all[number % 6..][..3]))
+    fair.ask(guest(number), :try_for(copy Animal.all[number % 6..][..3], :steady))
   }
 
   fair.wait(20s)
   expect fair.look(guest(6)).ends_with("""
-    You'll try for the bear, then the camel, then the dragon.
+    You'll walk at a steady pace and try for the bear, then the camel, then the dragon.
     The music stops when everyone has chosen, or in 40 seconds.\n
     """)
 

@@ -96,8 +96,9 @@ test "the game starts as soon as four guests are all ready" with scenarios {
     expect send("ann", "ready\n") == "! You're still in this game.\n"
     expect send("ann", "try swan\n") == "! The swan isn't on the carousel.\n"
     expect send("ann", "try b c d\n") == "! You can list 2 animals at most.\n"
-    expect send("ann", "try b c\n") == "You'll try for the bear, then the camel.\nann has chosen.\n"
-    expect send("ann", "try d\n") == "You'll try for the dragon.\n"
+    expect send("ann", "try b c\n")
+      == "You'll walk at a steady pace and try for the bear, then the camel.\nann has chosen.\n"
+    expect send("ann", "try d fast\n") == "You'll walk at a fast pace and try for the dragon.\n"
     expect receive("bob") == "ann has chosen.\n"
   })
 }

@@ -1,14 +1,14 @@
-// One round, from the deal until the music stops. The clues, the lists and the stopping beat are
-// private to this module, which gives out a player's own secrets and nothing more until the end.
+// One round, from the deal until the music stops. The hands and the stopping beat are private to
+// this module. Until the end, it gives out a hand only by its player's name.
 import arrays
 import random { Rng }
-import ./carousel { Animal, Beat, Carousel, Mark, Tune, reach, track_size }
+import ./carousel { Animal, Beat, Carousel, Mark, Pace, Tune, reach, track_size }
 import ./clue { Clue }
 import ./command { Name }
 import ./scramble { Claimant, Scramble, none_shared }
 
 // What only one player may know. `choices` is empty until they've made a list.
-pub data Hand { clue: Clue, choices: List<Animal> = [] }
+pub data Hand { clue: Clue, choices: List<Animal> = [], pace: Pace = :steady }
 
 pub type Walker { pub readonly name: Name, pub readonly start: Mark, hand: Hand }
 
@@ -64,10 +64,14 @@ pub fn Round.has_chosen(self, name: Name) -> Bool {
 
 pub type ListRefusal = not_walking | too_many(limit: Size) | not_here(Animal) | repeated(Animal)
 
-// Replaces a player's list.
-pub fn Round.choose(edit self, name: Name, choices: [Animal]) fails ListRefusal {
+// Replaces a player's list and pace.
+pub fn Round.choose(edit self, name: Name, choices: [Animal], pace: Pace = :steady)
+    fails ListRefusal {
   claim if fails { identical(self, old self) }
-  claim if succeeds { @hand_of(name)?.choices == choices }
+  claim if succeeds {
+    @hand_of(name) is some(hand) and hand.choices == choices and hand.pace == pace
+  }
+
   claim every other: Name {
     if other != name { @hand_of(other) == (old self).hand_of(other) }
   }
@@ -80,15 +84,22 @@ pub fn Round.choose(edit self, name: Name, choices: [Animal]) fails ListRefusal 
 
   if choices.size > @max_choices() { fail ListRefusal.too_many(@max_choices()) }
   @walkers[place].hand.choices = choices
+  @walkers[place].hand.pace = pace
 }
 
 pub fn Round.withdraw(edit self, name: Name) { @walkers.retain(walker => walker.name != name) }
 
 // All that comes out when the music stops. Its lists are in the order of the round's walkers.
-pub data Ending { beat: Beat, names: List<Name>, claimants: List<Claimant>, scramble: Scramble }
+pub data Ending {
+  beat: Beat,
+  names: List<Name>,
+  paces: List<Pace>,
+  claimants: List<Claimant>,
+  scramble: Scramble,
+}
 
 spec fn Round.steps_to(self, walker: Walker, animal: Animal) -> Int {
-  @carousel.distance(walker.start, animal, @stop)
+  @carousel.distance(walker.start, walker.hand.pace, animal, @stop)
 }
 
 pub fn Round.stop_music(self) -> Ending {
@@ -119,14 +130,18 @@ pub fn Round.stop_music(self) -> Ending {
 
   claimants = @walkers.map(walker => @claimant(walker))
   names = @walkers.map(walker => walker.name)
-  Ending { beat: @stop, names, claimants, scramble: scramble.scramble(claimants) }
+  paces = @walkers.map(walker => walker.hand.pace)
+  Ending { beat: @stop, names, paces, claimants, scramble: scramble.scramble(claimants) }
 }
 
 fn Round.claimant(self, walker: Walker) -> Claimant {
   claim result.choices == walker.hand.choices
   claim every animal: Animal { result.distance(animal) == @steps_to(walker, animal) }
 
-  distances = arrays.map(Animal.all, animal => @carousel.distance(walker.start, animal, @stop))
+  distances = arrays.map(
+    Animal.all,
+    animal => @carousel.distance(walker.start, walker.hand.pace, animal, @stop),
+  )
   Claimant { choices: walker.hand.choices, distances }
 }
 

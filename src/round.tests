@@ -51,4 +51,9 @@ test "the seats go by where everyone is on the stopping beat" {
 
   round.withdraw("cy")
   expect round.stop_music().scramble.seats == [:bear, :camel, none]
+
+  // Walking fast takes ann to mark 15, and walking slowly takes dee to mark 23.
+  round.choose("ann", [:camel, :bear], :fast)
+  round.choose("dee", [:camel], :slow)
+  expect round.stop_music().scramble.seats == [:bear, none, :camel]
 }

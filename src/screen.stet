@@ -1,13 +1,13 @@
 // How the game looks to the players.
-import ./carousel { Animal, Beat, Ring, Tune, reach, track_size, walking_speed }
+import ./carousel { Animal, Beat, Pace, Ring, Tune, reach, track_size }
 import ./command { Name }
-import ./round { Ending, Hand, ListRefusal, Round }
+import ./round { Ending, ListRefusal, Round }
 import ./scramble { Attempt }
 
 pub fn help() -> Text {
   """
     You walk beside a carousel that has one animal too few. Only you see your clue
-    about when the music will stop, and the list of animals that you'll try for.
+    about when the music will stop, your pace, and the animals that you'll try for.
     When it stops, the nearest claimant takes each animal, and the others fall back
     on their next choices. A tie goes to the lower number on the path.
     You can dash {reach} steps, either way round. The middle ring is one step farther in
@@ -15,6 +15,7 @@ pub fn help() -> Text {
     Whoever is left standing is out, and votes on the tunes. The last rider wins.
       ready          get in line for the next game
       try lion swan  list your animals, best first (`try l s` will do)
+      try lion fast  the same, at a `slow`, `steady` or `fast` pace
       vote tango     help choose the next tune, once you're out
       look           see the round again
       who            see who is here
@@ -43,7 +44,7 @@ pub fn board(round: Round) -> Text {
     legend.push("{place + 1} {walker.name}")
   }
 
-  lines.push(track("path", path, speed_label(walking_speed)))
+  lines.push(track("path", path, "-> {Pace.slow.speed} to {Pace.fast.speed} a beat"))
   for row in legend.chunks(4) { lines.push("          {row.join("   ")}") }
   lines.join("\n")
 }
@@ -62,37 +63,52 @@ pub fn chart(round: Round, name: Name) -> Text? {
   beats = hand.clue.open_beats(round.carousel.tune)
   var lines: List<Text> = [
     "Your clue: {hand.clue.sentence()}",
-    "Your steps to each animal (* you'd be nearest, - out of reach):",
-    chart_row("beat", beats.map(beat => "{beat} ")),
+    "Your steps to each animal (- out of reach, * nearest if the rest walk steady):",
+    chart_row("pace", pace => " {pace.name}".pad_end(beats.size * cell_width)),
+    chart_row("beat", _ => chart_cells(beats, beat => "{beat} ")),
   ]
   for animal in round.animals {
-    lines.push(chart_row(animal.name, beats.map(beat => chart_cell(round, place, animal, beat))))
+    lines.push(chart_row(animal.name, pace => {
+      chart_cells(beats, beat => chart_cell(round, place, pace, animal, beat))
+    }))
   }
 
-  lines.push(plan(round, hand))
+  lines.push(
+    if hand.choices.is_empty() { prompt(round) } else { your_plan(hand.choices, hand.pace) }
+  )
   lines.join("\n")
 }
 
-fn chart_row(label: Str, cells: [Text]) -> Text {
-  "  {label.pad_end(8)}{cells.map(cell => cell.pad_start(5)).join("")}".trim_end()
+const cell_width = 4
+
+fn chart_row(label: Str, block: fn(Pace) -> Text) -> Text {
+  "  {label.pad_end(9)}|{Pace.all.map(pace => block(pace)).join(" |")}".trim_end()
 }
 
-fn chart_cell(round: Round, place: Size, animal: Animal, beat: Beat) -> Text {
-  distances = round.walkers.map(walker => round.carousel.distance(walker.start, animal, beat))
+fn chart_cells(beats: [Beat], cell: fn(Beat) -> Text) -> Text {
+  beats.map(beat => cell(beat).pad_start(cell_width)).join("")
+}
+
+// The others' paces are secret, so this supposes that they're steady.
+fn chart_cell(round: Round, place: Size, pace: Pace, animal: Animal, beat: Beat) -> Text {
+  var distances =
+    round.walkers.map(walker => round.carousel.distance(walker.start, :steady, animal, beat))
+  distances[place] = round.carousel.distance(round.walkers[place].start, pace, animal, beat)
   if distances[place] > reach { return "- " }
   is_nearest = distances.find_min_by(distance => distance) == place
   "{distances[place]}{if is_nearest { "*" } else { " " }}"
 }
 
-fn plan(round: Round, hand: Hand) -> Text {
-  if not hand.choices.is_empty() { return your_list(hand.choices) }
+fn prompt(round: Round) -> Text {
   limit = round.max_choices()
   example = round.animals.first_items(limit).map(animal => animal.name).join(" ")
-  "List up to {limit.with_noun("animal", "animals")}, best first, as in: try {example}"
+  wanted = if limit == 1 { "the last animal" } else { "up to {limit} animals, best first," }
+  "List {wanted} and a pace, as in: try {example} slow"
 }
 
-pub fn your_list(choices: [Animal]) -> Text {
-  "You'll try for the {choices.map(animal => animal.name).join(", then the ")}."
+pub fn your_plan(choices: [Animal], pace: Pace) -> Text {
+  animals = choices.map(animal => animal.name).join(", then the ")
+  "You'll walk at a {pace.name} pace and try for the {animals}."
 }
 
 pub table list_refusal(refusal: ListRefusal) -> Text {
@@ -105,6 +121,11 @@ pub table list_refusal(refusal: ListRefusal) -> Text {
 // Tells the scramble one try at a time, and then who ended up where.
 pub fn story(ending: Ending) -> Text {
   var lines: List<Text> = ["*** The music stops on beat {ending.beat}! ***"]
+  for place, name in ending.names {
+    pace = ending.paces[place]
+    if pace is not :steady { lines.push("  {name} kept a {pace.name} pace.") }
+  }
+
   for attempt in ending.scramble.attempts { lines.push("  {tell_attempt(ending, attempt)}") }
   for place, name in ending.names {
     if ending.claimants[place].choices.is_empty() { lines.push("  {name} just keeps walking.") }

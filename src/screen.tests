@@ -11,7 +11,7 @@ test "the board shows where everything starts" {
       inner  |. . . . . . . . . . . . . . . . . . . . . . . D | <- 2 a beat
       middle |. . . . . . . . . . . . . . . . . . . . C . . . | -> 4 a beat
       outer  |. . . . . . B . . . . . . . . . . . . . . . . . | <- 1 a beat
-      path   |1           2           3           4           | -> 2 a beat
+      path   |1           2           3           4           | -> 1 to 3 a beat
               1 bob   2 ann   3 cy   4 dee
     """
 }
@@ -20,12 +20,13 @@ test "a chart has a column for each beat that the clue leaves open" {
   expect chart(sample_round(), "eve") is none
   expect chart(sample_round(), "dee") == """
     Your clue: The music stops on one of beats 7 to 9.
-    Your steps to each animal (* you'd be nearest, - out of reach):
-      beat       7    8    9
-      bear       -    -    -
-      camel      -    7    5
-      dragon     3*   5    -
-    List up to 2 animals, best first, as in: try bear camel
+    Your steps to each animal (- out of reach, * nearest if the rest walk steady):
+      pace     | slow        | steady      | fast
+      beat     |  7   8   9  |  7   8   9  |  7   8   9
+      bear     |  2*  4   6  |  -   -   -  |  -   4   0*
+      camel    |  2*  3   6  |  -   7   5  |  -   -   -
+      dragon   |  -   7   4  |  3*  5   -  |  -   -   -
+    List up to 2 animals, best first, and a pace, as in: try bear camel slow
     """
 }
 
@@ -48,4 +49,6 @@ test "the story tells each try" {
 
   sample.choose("dee", [:camel])
   expect story(sample.stop_music()).contains("  dee loses the camel (5 steps) to cy.\n")
+  sample.choose("dee", [:bear], :fast)
+  expect story(sample.stop_music()).contains("***\n  dee kept a fast pace.\n")
 }
