@@ -107,3 +107,65 @@ test "look says what the hall is waiting for, and for how long" {
   fair.wait(40s)
   expect fair.look(guest(10)) == "The next round starts in 15 seconds.\n"
 }
+
+test "until the music stops, others hear the same whatever a player lists" (seed: Int, pace: Pace) {
+  var one = fair_with(seed, guests: 5, ready: 4)
+  one.wait(30s)
+  var other = copy one
+  one.ask(guest(0), :try_for([:bear], :steady))
+  other.ask(guest(0), :try_for([:swan], pace))
+  other.ask(guest(0), :try_for([:camel], pace))
+  other.ask(guest(0), :try_for([:dragon, :camel], pace))
+  for number in 1..5 {
+    for request in [Request.look, Request.who] {
+      one.ask(guest(number), request)
+      other.ask(guest(number), request)
+    }
+
+    expect one.read(guest(number)) == other.read(guest(number))
+  }
+}
+
+type GuestNumber = Int where 0 <= it < 12
+type Seconds = Int where 0 <= it <= 60
+type Event = come_or_go(GuestNumber) | ask(GuestNumber, Request) | all_choose | wait(Seconds)
+
+fn Fair.apply(edit self, event: Event) {
+  match event {
+    :come_or_go(number) if @hall.guests.has(guest(number)) => @hall.leave(guest(number))
+    :come_or_go(number) => @hall.join(guest(number)) catch _ { panic("couldn't join") }
+    :ask(number, request) => if @hall.guests.has(guest(number)) { @ask(guest(number), request) }
+    :all_choose => {
+      playing = copy (@hall.game?.round else return)
+      for walker in playing.walkers {
+        choices = @hall.rng.sample(playing.animals, playing.max_choices())
+        @ask(walker.name, :try_for(choices, :steady))
+      }
+    }
+    :wait(seconds) => @now += Duration.from_seconds(seconds)
+  }
+
+  @catch_up()
+}
+
+test "whatever guests do, the hall never gets stuck" (
+  seed: Int,
+  ready: GuestNumber,
+  events: List<Event>,
+) {
+  var fair = fair_with(seed, guests: 11, ready)
+  for event in events {
+    fair.apply(event)
+    expect fair.hall.line.all(name => fair.hall.guests.has(name))
+    if fair.hall.game is some(current) {
+      expect current.players.all(name => fair.hall.guests.has(name))
+      expect Set.of(current.players).size == current.players.size
+      expect not current.still_in.any(name => fair.hall.line.has(name))
+      expect fair.hall.deadline is some(time) and fair.now < time <= fair.now + 60s
+    }
+  }
+
+  // If they all fall silent, this game ends, and so does any that they were in line for.
+  for _ in 0..10 { fair.wait(60s) }
+  expect fair.hall.game is none and fair.hall.line.size < 4
+}

@@ -1,3 +1,5 @@
+import ./screen
+
 const four: List<Name> = ["ann", "bob", "cy", "dee"]
 
 fn dealt(seed: Int) -> Round {
@@ -56,4 +58,19 @@ test "the seats go by where everyone is on the stopping beat" {
   round.choose("ann", [:camel, :bear], :fast)
   round.choose("dee", [:camel], :slow)
   expect round.stop_music().scramble.seats == [:bear, none, :camel]
+}
+
+test "a player's screen shows nothing of the stop or of the others' hands" (seed: Int, pace: Pace) {
+  round = dealt(seed)
+  own = round.walkers[0]
+  for stop in own.hand.clue.open_beats(:waltz) {
+    var walkers = round.walkers
+    for edit walker in walkers[1..] {
+      walker.hand = Hand { clue: :from_to(stop, stop), choices: [:camel], pace }
+    }
+
+    other = Round { ..round, walkers, stop }
+    expect screen.board(other) == screen.board(round)
+    expect screen.chart(other, own.name) == screen.chart(round, own.name)
+  }
 }
