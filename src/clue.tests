@@ -1,17 +1,4 @@
-// Reads a clue as a player would, so that the words are checked and not just `allows`.
-fn reads_as_true(sentence: Str, stop: Int) -> Bool {
-  words = sentence.trim_prefix("The music stops ").trim_suffix(".").words().list()
-  numbers = words.filter_map(word => word.to_int())
-  match words {
-    ["on", "an", "odd", "beat"] => stop % 2 != 0
-    ["on", "an", "even", "beat"] => stop % 2 == 0
-    ["before", "beat", _] => stop < numbers[0]
-    ["after", "beat", _] => stop > numbers[0]
-    ["on", "one", "of", "beats", _, "to", _] => numbers[0] <= stop <= numbers[1]
-    ["on", "none", "of", "beats", _, "to", _] => not (numbers[0] <= stop <= numbers[1])
-    else => panic("can't read the clue: {sentence}")
-  }
-}
+import ./referee { reads_as_true }
 
 test "every clue's words say what it allows" {
   tune = each(Tune.all)

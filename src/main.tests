@@ -1,6 +1,8 @@
 // These tests run the real main on a simulated network and clock.
+import random
 import tasks
 import server/scenarios { checkpoint, close, send_sigterm, wait, write_bytes }
+import ./referee { Play }
 
 const welcome = "Welcome to Carousel Musical Chairs! What's your name?\n"
 
@@ -152,5 +154,42 @@ test "a latecomer can read the rules and watch the game" with scenarios {
     expect send("eve", "help\n").contains("You can dash 7 steps")
     watched = send("eve", "look\n")
     expect watched.contains("=== Round 1 ===") and not watched.contains("clue")
+  })
+}
+
+// Picks animals and a pace at random, and sends them.
+fn play_at_random(edit rng: random.Rng, name: Str, screen: Str) -> (Play, Text) {
+  animals = referee.animals_on(screen)
+  choices = rng.sample(animals, if animals.size > 4 { 3 } else { 2 })
+  pace = rng.between(1, 3)
+  reply = send(name, "try {choices.join(" ")} {["slow", "steady", "fast"][pace - 1]}\n")
+  (Play { name, screen, choices, pace }, reply)
+}
+
+test "a referee finds no fault in whole games of every size" with scenarios {
+  count = each(4..=10)
+  var rng = random.new(count)
+  with_server(() => {
+    var names = List.filled_by(count, number => "p{number}")
+    var screens = start_game(names)
+    loop {
+      var plays = List<Play>(), story = ""
+      for at, name in names {
+        expect referee.animals_on(screens[at]).size == names.size - 1
+        (play, reply) = play_at_random(edit rng, name, screens[at])
+        plays.push(play)
+        story = reply
+      }
+
+      seated = referee.check_round(plays, story)
+      if seated is [winner] {
+        expect story.contains("\n{winner} wins the game!")
+        break
+      }
+
+      if not seated.is_empty() { names = seated }
+      wait(15s)
+      screens = names.map(name => receive(name))
+    }
   })
 }
