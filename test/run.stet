@@ -1,0 +1,62 @@
+// Plays a game of ten on the built server, with a full hall. One guest floods the server and never
+// reads. The program's path is in PROGRAM, and a free port is in PORT.
+import exec
+import net
+import settings
+import tasks
+
+type Client { socket: net.Conn, unread: Text = "", result: Text = "" }
+
+fn Client.send(self, line: Str) { @socket.add("{line}\n".bytes) }
+
+// Returns the next line that has one of these in it.
+fn Client.await_line(edit self, markers: [Str]) -> Text {
+  loop {
+    (line, rest) = @unread.cut('\n')
+    if rest is some(after) {
+      found = Text(line)
+      @unread = Text(after)
+      if markers.any(marker => found.contains(marker)) { return found }
+    } else {
+      @unread.add((@socket.next() else panic("the server hung up")).utf8_lossy())
+    }
+  }
+}
+
+fn join(port: net.Port, name: Str) -> Client {
+  var client = Client { socket: net.connect("127.0.0.1", port) }
+  client.send(name)
+  _ = client.await_line(["Hello, {name}."])
+  client
+}
+
+// Follows the server's own example in each round, and returns the line that names the winner.
+fn play_to_the_end(edit client: Client) -> Text {
+  loop {
+    line = client.await_line(["as in: try", "wins the game", "Nobody wins"])
+    client.send(line.cut_text("as in: ").1 else return line)
+  }
+}
+
+fn main() {
+  program = Env.get("PROGRAM") else panic("PROGRAM isn't set")
+  port = settings.port("PORT") else panic("PORT isn't set")
+  command = exec.any_program(program, ["--listen", "127.0.0.1:{port}", "--pause", "50ms"])
+  :started(server) = exec.start(command, exec.Start { output: :pipe, error: :inherit })
+    else panic("the server didn't start")
+  if Exec.stream(server, :output)?.next() is none { panic("the server didn't start") }
+
+  var clients = List<Client>()
+  for number in 0..99 { clients.push(join(port, "guest{number}")) }
+  flooder = join(port, "flooder")
+  flooder.send("{"x".repeat(10 << 20)}\n{"help\n".repeat(10_000)}")
+
+  for client in clients[..10] { client.send("ready") }
+  tasks.each(edit clients, (_, client) => { client.result = play_to_the_end(edit client) })
+  results = clients.map(client => client.result)
+  if Set.of(results).size != 1 or not results[0].starts_with("guest") {
+    panic("the guests didn't all see one winner")
+  }
+
+  if exec.stop(server, :term, 10s) is not :exited(0) { panic("the server didn't stop cleanly") }
+}
