@@ -35,6 +35,8 @@ pub fn Clue.sentence(self) -> Text {
 
 // The beats that someone with this clue has to plan for.
 pub fn Clue.open_beats(self, tune: Tune) -> List<Beat> {
+  claim every beat in tune.beats() { result.has(beat) == @allows(beat) }
+
   tune.beats().filter(beat => @allows(beat))
 }
 

@@ -58,6 +58,11 @@ pub fn Game.stop_music(edit self) -> Ending {
       == ((old @still_in).has(name) and (result.is_replayed() or result.seated().has(name)))
   }
 
+  // Nobody who got a seat is put out.
+  claim every place, name in result.names {
+    if result.scramble.seats[place] is not none { @still_in.has(name) }
+  }
+
   playing = @round.take() else panic("the music isn't playing")
   ending = playing.stop_music()
   seated = ending.seated()

@@ -33,6 +33,7 @@ pub type Round {
 pub fn deal(edit rng: Rng, tune: Tune, players: [Name], animals: [Animal]) -> Round {
   claim result.walkers.size == players.size and result.animals == animals
   claim every walker in result.walkers { players.has(walker.name) }
+  claim is_permutation(result.walkers.map(walker => walker.name), players)
 
   stop: Beat = rng.between(tune.first_beat, tune.last_beat())
   turns = arrays.map(carousel.Ring.all, _ => Mark(rng.below(track_size)))
@@ -40,6 +41,8 @@ pub fn deal(edit rng: Rng, tune: Tune, players: [Name], animals: [Animal]) -> Ro
   rng.shuffle(edit order)
   var walkers = List<Walker>()
   for place, name in order {
+    invariant walkers.map(walker => walker.name) == order[..place]
+
     hand = Hand { clue: clue.draw(edit rng, tune, stop) }
     walkers.push(Walker { name, start: place * track_size / order.size, hand })
   }
@@ -67,6 +70,13 @@ pub type ListRefusal = not_walking | too_many(limit: Size) | not_here(Animal) | 
 // Replaces a player's list and pace.
 pub fn Round.choose(edit self, name: Name, choices: [Animal], pace: Pace = :steady)
     fails ListRefusal {
+  claim succeeds
+    == ((old self).place_of(name) is not none
+      and choices.size <= @max_choices()
+      and every rank, animal in choices {
+        @animals.has(animal) and not choices[..rank].has(animal)
+      })
+
   claim if fails { identical(self, old self) }
   claim if succeeds {
     @hand_of(name) is some(hand) and hand.choices == choices and hand.pace == pace
@@ -155,6 +165,12 @@ pub fn Ending.seated(self) -> List<Name> { @names_where(is_seated: true) }
 pub fn Ending.standing(self) -> List<Name> { @names_where(is_seated: false) }
 
 fn Ending.names_where(self, is_seated: Bool) -> List<Name> {
+  claim every name: Name {
+    result.has(name) == any place in 0..@names.size {
+      @names[place] == name and (@scramble.seats[place] is not none) == is_seated
+    }
+  }
+
   var names = List<Name>()
   for place, name in @names {
     if (@scramble.seats[place] is not none) == is_seated { names.push(name) }
