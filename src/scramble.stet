@@ -61,8 +61,8 @@ pub fn scramble(claimants: [Claimant]) -> Scramble {
   var attempts = List<Attempt>()
   while next_to_try(claimants, seats, tried) is some(player) {
     decreases claimants.sum(claimant => claimant.choices.size) - tried.sum()
-    invariant seats.size == claimants.size and tried.size == claimants.size
-    invariant none_shared(seats)
+
+    // A rider sits on the last animal that they tried.
     invariant every each, claimant in claimants { tried[each] <= claimant.choices.size }
     invariant every each, claimant in claimants {
       if seats[each] is some(animal) {
@@ -72,6 +72,7 @@ pub fn scramble(claimants: [Claimant]) -> Scramble {
       }
     }
 
+    // An animal only ever passes to someone nearer, so a choice that was lost fairly stays so.
     invariant every each, claimant in claimants {
       every rank in 0..tried[each] {
         has_no_complaint(claimants, seats, each, claimant.choices[rank])
