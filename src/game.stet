@@ -23,18 +23,24 @@ pub type Game {
   }
   claim every voter, _ in @votes { @is_out(voter) }
 
+  // Nobody ever gets back in.
+  claim every method {
+    every name in @still_in { (old @still_in).has(name) }
+  }
+
 pub fn start(edit rng: Rng, players: [Name]) -> Game {
   proved require min_players <= players.size <= max_players
-  claim result.still_in == players and result.is_one_animal_short()
+  claim result.still_in == players and result.is_dealt_one_animal_short()
 
   animals = Animal.all.first_items(players.size - 1)
   first_round = round.deal(edit rng, :waltz, players, animals)
   Game { players, still_in: players, animals, round: first_round }
 }
 
-pub spec fn Game.is_one_animal_short(self) -> Bool {
+pub spec fn Game.is_dealt_one_animal_short(self) -> Bool {
   @round is some(playing)
     and playing.walkers.size == @still_in.size
+    and (every name in @still_in { playing.walkers.map(walker => walker.name).has(name) })
     and playing.animals.size == @still_in.size - 1
 }
 
@@ -73,6 +79,7 @@ pub fn Game.stop_music(edit self) -> Ending {
 // Returns false if the voter isn't out. A later vote replaces an earlier one.
 pub fn Game.vote(edit self, name: Name, tune: Tune) -> Bool {
   claim result == @is_out(name)
+  claim if result { @votes.get(name) == tune }
 
   if not @is_out(name) { return false }
   @votes[name] = tune
@@ -94,7 +101,7 @@ pub data Changeover { removed: List<Animal>, votes: Size }
 
 pub fn Game.start_round(edit self, edit rng: Rng) -> Changeover {
   require @round is none and not @is_over()
-  claim @still_in == old @still_in and @is_one_animal_short()
+  claim @still_in == old @still_in and @is_dealt_one_animal_short()
   claim @round is some(playing) and every other: Tune {
     (old self).votes_for(other) <= (old self).votes_for(playing.carousel.tune)
   }
