@@ -24,3 +24,23 @@
 6. A game starts with four to ten players, and each round starts with one animal too few. If I get
    a seat I stay in, and once I'm out I get a vote on the tune but never a seat.
 7. A player who goes silent, stops reading or disconnects can't hold up the game.
+
+## Other rules
+- A server has one carousel, and room for 100 guests. Those who aren't playing watch, and don't vote.
+- A name is 1 to 12 ASCII letters and digits, a letter first, and is shown in lower case. There are
+  no passwords, and a name is free again once its connection ends.
+- A game starts at once when at least four are ready and nobody else is here, or when ten are ready.
+  Otherwise it starts after the gathering time, if four are still ready.
+- Anyone who isn't still in a game can get in line for the next. The first ten in line play.
+- The first tune is the waltz. Players who are out can vote at any time, and votes are cleared as a
+  round starts. Chance settles a tied vote, and picks the animals to take away.
+- A clue leaves three or four of the tune's eight beats open. Two players may get the same one.
+- The music stops as soon as everyone has a list, and until then a list can be replaced. Everyone is
+  told who has chosen. A player with no list when time runs out gets no seat.
+- The pace is steady if a list doesn't give one. A list can't name an animal twice.
+- Disconnecting forfeits the game, and coming back doesn't restore a place in it. If that leaves one
+  player in, they win at once. Others' numbers close up, in the same order.
+- A client is disconnected after a minute of silence before it has a name, after an hour of silence
+  with one, or when it leaves 64 KB of messages waiting or reads nothing that's sent for a minute.
+- A refusal begins with `!`. A line over 256 bytes is refused, and closes the connection if the
+  client has no name yet.
