@@ -1,6 +1,5 @@
 // One round, from the deal until the music stops. The hands and the stopping beat are private to
 // this module. Until the end, it gives out a hand only by its player's name.
-import arrays
 import random { Rng }
 import ./carousel { Animal, Beat, Carousel, Mark, Pace, Tune, reach, track_size }
 import ./clue { Clue }
@@ -36,7 +35,9 @@ pub fn deal(edit rng: Rng, tune: Tune, players: [Name], animals: [Animal]) -> Ro
   claim is_permutation(result.walkers.map(walker => walker.name), players)
 
   stop: Beat = rng.between(tune.first_beat, tune.last_beat())
-  turns = arrays.map(carousel.Ring.all, _ => Mark(rng.below(track_size)))
+  var turns: [Mark; 3] = [0; 3]
+  for edit turn in turns { turn = rng.below(track_size) }
+
   var order = copy players
   rng.shuffle(edit order)
   var walkers = List<Walker>()
@@ -148,10 +149,11 @@ fn Round.claimant(self, walker: Walker) -> Claimant {
   claim result.choices == walker.hand.choices
   claim every animal: Animal { result.distance(animal) == @steps_to(walker, animal) }
 
-  distances = arrays.map(
-    Animal.all,
-    animal => @carousel.distance(walker.start, walker.hand.pace, animal, @stop),
-  )
+  var distances: [Size; 9] = [0; 9]
+  for animal in Animal.all {
+    distances[Int(animal)] = @carousel.distance(walker.start, walker.hand.pace, animal, @stop)
+  }
+
   Claimant { choices: walker.hand.choices, distances }
 }
 
