@@ -26,7 +26,7 @@
 7. A player who goes silent, stops reading or disconnects can't hold up the game.
 
 ## Other rules
-- A server has one carousel, and room for 100 guests. Those who aren't playing watch, and don't vote.
+- A server has one carousel, and room for 100 guests. Those who aren't playing only watch.
 - A name is 1 to 12 ASCII letters and digits, a letter first, and is shown in lower case. There are
   no passwords, and a name is free again once its connection ends.
 - A game starts at once when at least four are ready and nobody else is here, or when ten are ready.

@@ -26,8 +26,9 @@ pub fn help() -> Text {
 // What everyone may see: the tune, and the carousel unrolled as it stands when the music starts.
 pub fn board(round: Round) -> Text {
   tune = round.carousel.tune
+  beats = "{tune.first_beat} to {tune.last_beat()}"
   var lines: List<Text> = [
-    "The organ plays a {tune.mood} {tune.name}, to stop on one of beats {tune.first_beat} to {tune.last_beat()}.",
+    "The organ plays a {tune.mood} {tune.name}, to stop on one of beats {beats}.",
   ]
   for ring in reverse Ring.all {
     var cells = List<Text>.filled(track_size, ".")
