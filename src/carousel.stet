@@ -82,8 +82,27 @@ fn steps_between(from: Mark, to: Mark) -> Size {
   min(apart, track_size - apart)
 }
 
+// How far an animal has gone round by a beat, counting from mark 0 and including whole laps.
+spec fn Carousel.travel(self, animal: Animal, beat: Beat) -> Int {
+  animal.pole + match animal.ring {
+    :outer => @turns[0] + @tune.outer * beat
+    :middle => @turns[1] + @tune.middle * beat
+    :inner => @turns[2] + @tune.inner * beat
+  }
+}
+
+// Whether this many steps, forward or back, make up a lead, give or take whole laps.
+spec fn closes(lead: Int, steps: Int) -> Bool {
+  (lead - steps).floor_mod(track_size) == 0 or (lead + steps).floor_mod(track_size) == 0
+}
+
 // How far a player who set out from `start` is from an animal, if the music stops on this beat.
 pub fn Carousel.distance(self, start: Mark, pace: Pace, animal: Animal, beat: Beat) -> Size {
+  // It's the fewest steps that bring the player level with the animal, and then those to get in.
+  spec lead = @travel(animal, beat) - (start + pace.speed * beat)
+  claim result >= animal.ring.depth and closes(lead, result - animal.ring.depth)
+  claim every fewer in 0..result - animal.ring.depth { not closes(lead, fewer) }
+
   player = (start + pace.speed * beat) % track_size
   steps_between(player, @mark_of(animal, beat)) + animal.ring.depth
 }

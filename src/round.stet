@@ -127,7 +127,7 @@ pub fn Round.stop_music(self) -> Ending {
   }
 
   // A listed animal within reach has a rider who is no farther from it, unless the player got one
-  // that they preferred.
+  // that they preferred. If it's just as far, that rider's number is no higher.
   claim every place, walker in @walkers {
     every rank, animal in walker.hand.choices {
       @steps_to(walker, animal) > reach
@@ -135,6 +135,7 @@ pub fn Round.stop_music(self) -> Ending {
         or any seat, rider in @walkers {
           result.scramble.seats[seat] == animal
             and @steps_to(rider, animal) <= @steps_to(walker, animal)
+            and (@steps_to(rider, animal) < @steps_to(walker, animal) or seat <= place)
         }
     }
   }
