@@ -16,6 +16,7 @@ pub type Game {
   votes: Map<Name, Tune> = Map(),
 }
   claim @still_in.size <= @animals.size + 1
+  claim @still_in.all_distinct(name => name)
 
   // Nobody who is out takes part in a round, and nobody else has a vote.
   claim if @round is some(playing) {
@@ -30,6 +31,7 @@ pub type Game {
 
 pub fn start(edit rng: Rng, players: [Name]) -> Game {
   proved require min_players <= players.size <= max_players
+  proved require players.all_distinct(name => name)
   claim result.still_in == players and result.is_dealt_one_animal_short()
 
   animals = Animal.all.first_items(players.size - 1)
@@ -67,6 +69,15 @@ pub fn Game.stop_music(edit self) -> Ending {
   // Nobody who got a seat is put out.
   claim every place, name in result.names {
     if result.scramble.seats[place] is not none { @still_in.has(name) }
+  }
+
+  // Someone left standing stays in exactly when nobody got a seat, though somebody had a list.
+  claim (old @round) is some(played) and every place, walker in played.walkers {
+    if result.scramble.seats[place] is none {
+      @still_in.has(walker.name)
+        == ((every seat in result.scramble.seats { seat is none })
+          and any other in played.walkers { other.has_chosen() })
+    }
   }
 
   playing = @round.take() else panic("the music isn't playing")

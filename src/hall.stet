@@ -25,6 +25,7 @@ pub type Hall {
   pub readonly deadline: MonotonicTime? = none,  // when `advance` next has something to do
   mail: List<Letter> = [],
 }
+  claim @line.all_distinct(name => name)
 
 pub fn Hall.new(timing: Timing, rng: Rng) -> Hall { Hall { timing, rng } }
 

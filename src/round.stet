@@ -19,6 +19,9 @@ pub type Round {
   pub readonly walkers: List<Walker>,  // A tie in distance goes to the earlier of these.
   stop: Beat,
 }
+  // Nobody walks twice, and so nobody can get a second seat that way.
+  claim @walkers.all_distinct(walker => walker.name)
+
   // Every clue is true, and the music stops on a beat that the tune allows.
   claim every walker in @walkers { walker.hand.clue.allows(@stop) }
   claim @carousel.tune.first_beat <= @stop <= @carousel.tune.last_beat()
@@ -30,6 +33,7 @@ pub type Round {
 
 // Spaces the players evenly round the path in a random order, and gives each a clue.
 pub fn deal(edit rng: Rng, tune: Tune, players: [Name], animals: [Animal]) -> Round {
+  proved require players.all_distinct(name => name)
   claim result.walkers.size == players.size and result.animals == animals
   claim every walker in result.walkers { players.has(walker.name) }
   claim is_permutation(result.walkers.map(walker => walker.name), players)
@@ -116,6 +120,7 @@ spec fn Round.steps_to(self, walker: Walker, animal: Animal) -> Int {
 pub fn Round.stop_music(self) -> Ending {
   claim result.beat == @stop and result.names == @walkers.map(walker => walker.name)
   claim result.scramble.seats.size == @walkers.size and none_shared(result.scramble.seats)
+  claim result.scramble.attempts.is_empty() == every walker in @walkers { not walker.has_chosen() }
 
   // A rider's animal is on the carousel, on their list and within their reach.
   claim every place, walker in @walkers {
@@ -160,6 +165,10 @@ fn Round.claimant(self, walker: Walker) -> Claimant {
 
 // Whether somebody tried for a seat, but nobody got one.
 pub fn Ending.is_replayed(self) -> Bool {
+  claim result
+    == (not @scramble.attempts.is_empty()
+      and every place in 0..@names.size { @scramble.seats[place] is none })
+
   @seated().is_empty() and not @scramble.attempts.is_empty()
 }
 

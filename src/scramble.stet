@@ -40,6 +40,7 @@ pub fn scramble(claimants: [Claimant]) -> Scramble {
   claim terminates
   claim result.seats.size == claimants.size
   claim none_shared(result.seats)
+  claim result.attempts.is_empty() == every claimant in claimants { claimant.choices.is_empty() }
 
   // A rider listed their animal, and could reach it.
   claim every player, claimant in claimants {
@@ -61,6 +62,13 @@ pub fn scramble(claimants: [Claimant]) -> Scramble {
   var attempts = List<Attempt>()
   while next_to_try(claimants, seats, tried) is some(player) {
     decreases claimants.sum(claimant => claimant.choices.size) - tried.sum()
+
+    // Nobody has used up a choice until somebody has tried.
+    invariant if attempts.is_empty() {
+      every count in tried { count == 0 }
+    } else {
+      any claimant in claimants { not claimant.choices.is_empty() }
+    }
 
     // A rider sits on the last animal that they tried.
     invariant every each, claimant in claimants { tried[each] <= claimant.choices.size }
