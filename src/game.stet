@@ -16,7 +16,11 @@ pub type Game {
   votes: Map<Name, Tune> = Map(),
 }
   claim @still_in.size <= @animals.size + 1
-  claim @still_in.all_distinct(name => name)
+  claim @still_in.all_distinct(name => name) and @animals.all_distinct(animal => animal)
+
+  // A round has the game's animals, and only the start of one changes them.
+  claim if @round is some(playing) { playing.animals == @animals }
+  claim every method except [start_round] { @animals == old @animals }
 
   // Nobody who is out takes part in a round, and nobody else has a vote.
   claim if @round is some(playing) {
@@ -115,6 +119,15 @@ pub fn Game.start_round(edit self, edit rng: Rng) -> Changeover {
   claim @still_in == old @still_in and @is_dealt_one_animal_short()
   claim @round is some(playing) and every other: Tune {
     (old self).votes_for(other) <= (old self).votes_for(playing.carousel.tune)
+  }
+
+  claim @round is some(playing) and result.votes == (old self).votes_for(playing.carousel.tune)
+  claim @votes.is_empty()
+
+  // The animals are the last round's, less those that are reported as removed.
+  claim is_permutation(@animals + result.removed, old @animals)
+  claim every animal: Animal {
+    result.removed.has(animal) == ((old @animals).has(animal) and not @animals.has(animal))
   }
 
   tune = @elect_tune(edit rng)

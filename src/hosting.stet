@@ -38,10 +38,18 @@ fn Hall.gather(edit self, now: MonotonicTime) {
 }
 
 fn Hall.start_round(edit self, now: MonotonicTime) {
+  // The animals that are announced are just those that were on the carousel and no longer are.
+  claim (old @game) is some(earlier) and @game is some(later) and every animal: Animal {
+    (Hall.announce_removal(animal: animal) called)
+      == (earlier.animals.has(animal) and not later.animals.has(animal))
+  }
+
   edit current = @game else panic("there's no game")
   changeover = current.start_round(edit @rng)
-  for animal in changeover.removed {
-    @tell_everyone("The attendant takes away the {animal.name}.")
+  for at, animal in changeover.removed {
+    invariant every done in changeover.removed[..at] { Hall.announce_removal(animal: done) called }
+
+    @announce_removal(animal)
   }
 
   if changeover.votes > 0 {
@@ -49,6 +57,10 @@ fn Hall.start_round(edit self, now: MonotonicTime) {
   }
 
   @announce_round(now)
+}
+
+fn Hall.announce_removal(edit self, animal: Animal) {
+  @tell_everyone("The attendant takes away the {animal.name}.")
 }
 
 fn Hall.announce_round(edit self, now: MonotonicTime) {
