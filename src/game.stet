@@ -2,6 +2,7 @@
 import random { Rng }
 import ./carousel { Animal, Pace, Tune }
 import ./command { Name }
+import ./dice { Dice }
 import ./round { Ending, ListRefusal, Round }
 
 pub const min_players = 4
@@ -33,13 +34,13 @@ pub type Game {
     every name in @still_in { (old @still_in).has(name) }
   }
 
-pub fn start(edit rng: Rng, players: [Name]) -> Game {
+pub fn start(edit dice: Dice, players: [Name]) -> Game {
   proved require min_players <= players.size <= max_players
   proved require players.all_distinct(name => name)
   claim result.still_in == players and result.is_dealt_one_animal_short()
 
   animals = Animal.all.first_items(players.size - 1)
-  first_round = round.deal(edit rng, :waltz, players, animals)
+  first_round = round.deal(edit dice, :waltz, players, animals)
   Game { players, still_in: players, animals, round: first_round }
 }
 
@@ -114,7 +115,7 @@ fn Game.elect_tune(self, edit rng: Rng) -> Tune {
 // What changed between two rounds. `votes` is how many the new tune got.
 pub data Changeover { removed: List<Animal>, votes: Size }
 
-pub fn Game.start_round(edit self, edit rng: Rng) -> Changeover {
+pub fn Game.start_round(edit self, edit dice: Dice) -> Changeover {
   require @round is none and not @is_over()
   claim @still_in == old @still_in and @is_dealt_one_animal_short()
   claim @round is some(playing) and every other: Tune {
@@ -130,14 +131,16 @@ pub fn Game.start_round(edit self, edit rng: Rng) -> Changeover {
     result.removed.has(animal) == ((old @animals).has(animal) and not @animals.has(animal))
   }
 
-  tune = @elect_tune(edit rng)
+  tune = @elect_tune(edit dice.open)
   votes = @votes_for(tune)
   var removed = List<Animal>()
-  while @animals.size >= @still_in.size { removed.push(@animals.remove(rng.below(@animals.size))) }
+  while @animals.size >= @still_in.size {
+    removed.push(@animals.remove(dice.open.below(@animals.size)))
+  }
 
   @votes.clear()
   @round_number += 1
-  @round = round.deal(edit rng, tune, @still_in, @animals)
+  @round = round.deal(edit dice, tune, @still_in, @animals)
   Changeover { removed, votes }
 }
 

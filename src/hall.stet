@@ -1,8 +1,8 @@
 // Everyone who is connected, the line for the next game, and the game in progress. The hall never
 // waits or sends: it's told the time, and leaves letters to be delivered.
-import random { Rng }
 import ./carousel { Animal, Pace, Tune }
 import ./command { Name, Request }
+import ./dice { Dice }
 import ./game { Game, max_players, min_players }
 import ./screen
 
@@ -18,7 +18,6 @@ pub type JoinRefusal = name_taken | hall_full
 
 pub type Hall {
   timing: Timing,
-  rng: Rng,
   guests: List<Name> = [],
   line: List<Name> = [],  // those who are ready for the next game, in the order they said so
   game: Game? = none,
@@ -27,7 +26,7 @@ pub type Hall {
 }
   claim @line.all_distinct(name => name)
 
-pub fn Hall.new(timing: Timing, rng: Rng) -> Hall { Hall { timing, rng } }
+pub fn Hall.new(timing: Timing) -> Hall { Hall { timing } }
 
 pub fn Hall.take_mail(edit self) -> List<Letter> { replace(edit @mail, []) }
 

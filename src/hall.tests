@@ -1,14 +1,14 @@
 const timing = Timing { gathering: 30s, choosing: 60s, pause: 15s }
 
 // A hall with a clock of its own, which keeps all that each guest is sent.
-type Fair { hall: Hall, now: MonotonicTime, heard: Map<Text, Text> = Map() }
+type Fair { hall: Hall, dice: Dice, now: MonotonicTime, heard: Map<Text, Text> = Map() }
 
 fn Fair.new(seed: Int) -> Fair {
-  Fair { hall: Hall(timing, random.new(seed)), now: MonotonicTime.distant_past() }
+  Fair { hall: Hall(timing), dice: Dice.seeded(seed), now: MonotonicTime.distant_past() }
 }
 
 fn Fair.catch_up(edit self) {
-  @hall.advance(@now)
+  @hall.advance(@now, edit @dice)
   for letter in @hall.take_mail() { @heard.get_or_insert(letter.to, "").add("{letter.text}\n") }
 }
 
@@ -138,7 +138,7 @@ fn Fair.apply(edit self, event: Event) {
     :all_choose => {
       playing = copy (@hall.game?.round else return)
       for walker in playing.walkers {
-        choices = @hall.rng.sample(playing.animals, playing.max_choices())
+        choices = @dice.open.sample(playing.animals, playing.max_choices())
         @ask(walker.name, :try_for(choices, :steady))
       }
     }

@@ -2,18 +2,18 @@
 part of hall
 
 // Does whatever is due. Call it after every change, and at the deadline.
-pub fn Hall.advance(edit self, now: MonotonicTime) {
+pub fn Hall.advance(edit self, now: MonotonicTime, edit dice: Dice) {
   if @game is some(current) and not current.is_over() {
     is_due = @is_past_deadline(now)
     if current.round is some(playing) {
       if is_due or playing.walkers.all(walker => walker.has_chosen()) { @stop_music(now) }
     } else if is_due {
-      @start_round(now)
+      @start_round(now, edit dice)
     }
   }
 
   if @game is some(current) and current.is_over() { @end_game(current.still_in.first()) }
-  if @game is none { @gather(now) }
+  if @game is none { @gather(now, edit dice) }
 }
 
 fn Hall.is_past_deadline(self, now: MonotonicTime) -> Bool {
@@ -21,13 +21,13 @@ fn Hall.is_past_deadline(self, now: MonotonicTime) -> Bool {
 }
 
 // Once there are enough players, waits a while for any other guests to get in line.
-fn Hall.gather(edit self, now: MonotonicTime) {
+fn Hall.gather(edit self, now: MonotonicTime, edit dice: Dice) {
   if @line.size < min_players {
     if @deadline.take() is not none { @tell_everyone("The game is on hold for want of players.") }
   } else if @line.size >= min(@guests.size, max_players) or @is_past_deadline(now) {
     players = copy @line.first_items(max_players)
     @line.remove_range(0, players.size)
-    @game = game.start(edit @rng, players)
+    @game = game.start(edit dice, players)
     @announce_round(now)
   } else if @deadline is none {
     @deadline = now + @timing.gathering
@@ -37,7 +37,7 @@ fn Hall.gather(edit self, now: MonotonicTime) {
   }
 }
 
-fn Hall.start_round(edit self, now: MonotonicTime) {
+fn Hall.start_round(edit self, now: MonotonicTime, edit dice: Dice) {
   // The animals that are announced are just those that were on the carousel and no longer are.
   claim (old @game) is some(earlier) and @game is some(later) and every animal: Animal {
     (Hall.announce_removal(animal: animal) called)
@@ -45,7 +45,7 @@ fn Hall.start_round(edit self, now: MonotonicTime) {
   }
 
   edit current = @game else panic("there's no game")
-  changeover = current.start_round(edit @rng)
+  changeover = current.start_round(edit dice)
   for at, animal in changeover.removed {
     invariant every done in changeover.removed[..at] { Hall.announce_removal(animal: done) called }
 

@@ -1,7 +1,7 @@
 // These tests run the real main on a simulated network and clock.
 import random
 import tasks
-import server/scenarios { checkpoint, close, send_sigterm, wait, write_bytes }
+import server/scenarios { checkpoint, close, kill, send_sigterm, start, wait, write_bytes }
 import ./referee { Play }
 
 const welcome = "Welcome to Carousel Musical Chairs! What's your name?\n"
@@ -154,6 +154,24 @@ test "a latecomer can read the rules and watch the game" with scenarios {
     expect send("eve", "help\n").contains("You can dash 7 steps")
     watched = send("eve", "look\n")
     expect watched.contains("=== Round 1 ===") and not watched.contains("clue")
+  })
+}
+
+test "the first deal is different each time that the server starts" with scenarios {
+  with_server(() => {
+    var pictures = Set<Text>(), stops = Set<Text>()
+    for _ in 0..12 {
+      screen = start_game(four)[0]
+      pictures.add(screen.lines().filter(line => line.ends_with("a beat")).join("\n"))
+      wait(60s)
+      stops.add(receive("ann").lines().first_where(line => line.starts_with("***")) else "")
+
+      kill()
+      for name in four { close(name) }
+      start([])
+    }
+
+    expect pictures.size == 12 and stops.size >= 4
   })
 }
 

@@ -1,9 +1,9 @@
 // One round, from the deal until the music stops. The hands and the stopping beat are private to
 // this module. Until the end, it gives out a hand only by its player's name.
-import random { Rng }
 import ./carousel { Animal, Beat, Carousel, Mark, Pace, Tune, reach, track_size }
 import ./clue { Clue }
 import ./command { Name }
+import ./dice { Dice }
 import ./scramble { Claimant, Scramble, none_shared }
 
 // What only one player may know. `choices` is empty until they've made a list.
@@ -32,23 +32,23 @@ pub type Round {
   }
 
 // Spaces the players evenly round the path in a random order, and gives each a clue.
-pub fn deal(edit rng: Rng, tune: Tune, players: [Name], animals: [Animal]) -> Round {
+pub fn deal(edit dice: Dice, tune: Tune, players: [Name], animals: [Animal]) -> Round {
   proved require players.all_distinct(name => name)
   claim result.walkers.size == players.size and result.animals == animals
   claim every walker in result.walkers { players.has(walker.name) }
   claim is_permutation(result.walkers.map(walker => walker.name), players)
 
-  stop: Beat = rng.between(tune.first_beat, tune.last_beat())
+  stop: Beat = dice.secret.between(tune.first_beat, tune.last_beat())
   var turns: [Mark; 3] = [0; 3]
-  for edit turn in turns { turn = rng.below(track_size) }
+  for edit turn in turns { turn = dice.open.below(track_size) }
 
   var order = copy players
-  rng.shuffle(edit order)
+  dice.open.shuffle(edit order)
   var walkers = List<Walker>()
   for place, name in order {
     invariant walkers.map(walker => walker.name) == order[..place]
 
-    hand = Hand { clue: clue.draw(edit rng, tune, stop) }
+    hand = Hand { clue: clue.draw(edit dice.secret, tune, stop) }
     walkers.push(Walker { name, start: place * track_size / order.size, hand })
   }
 

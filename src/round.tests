@@ -3,8 +3,8 @@ import ./screen
 const four: List<Name> = ["ann", "bob", "cy", "dee"]
 
 fn dealt(seed: Int) -> Round {
-  var rng = random.new(seed)
-  deal(edit rng, :waltz, four, [:bear, :camel, :dragon])
+  var dice = Dice.seeded(seed)
+  deal(edit dice, :waltz, four, [:bear, :camel, :dragon])
 }
 
 test "a deal spaces everyone evenly, with no lists yet" (seed: Int) {

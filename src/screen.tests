@@ -1,8 +1,9 @@
 import random
+import ./dice { Dice }
 
 fn sample_round() -> Round {
-  var rng = random.new(7)
-  round.deal(edit rng, :tango, ["ann", "bob", "cy", "dee"], [:bear, :camel, :dragon])
+  var dice = Dice { open: random.new(21852), secret: random.new(15) }
+  round.deal(edit dice, :tango, ["ann", "bob", "cy", "dee"], [:bear, :camel, :dragon])
 }
 
 test "the board shows where everything starts" {

@@ -4,6 +4,7 @@ import random
 import shared_state { SharedState, Table, Tx, Visitor }
 import tasks
 import ./command { Name }
+import ./dice { Dice }
 import ./hall { Hall, Timing }
 
 const max_outbox_size = 64 << 10  // A guest who falls further behind than this is disconnected.
@@ -19,8 +20,7 @@ pub type State { hall: Hall, outboxes: Table<Text, Outbox> = Table() }
 fn State.visit_tables(edit self, edit visitor: Visitor) { @outboxes.visit(edit visitor) }
 
 pub fn new(timing: Timing) -> SharedState<State> {
-  rng = random.new(Random.below(Int.max_value()))
-  shared_state.new(State { hall: Hall(timing, rng) }, State.visit_tables)
+  shared_state.new(State { hall: Hall(timing) }, State.visit_tables)
 }
 
 // Changes the hall, does what that makes due and delivers the mail, all as one step. If `change`
@@ -47,11 +47,21 @@ pub fn keep_time() {
 fn next_deadline() -> MonotonicTime? { shared_state.read(Shared, state => state.hall.deadline) }
 
 fn State.catch_up(edit self, edit tx: Tx, now: MonotonicTime) {
+  // Each of the dice gets a new, unpredictable seed of its own.
+  claim before Random.below(limit) { limit == Int.max_value() }
+  claim before Hall.advance(_, _, dice) {
+    Random.below.calls.map(call => call.result) is [some(first), some(second)]
+      and identical(dice, Dice { open: random.new(first), secret: random.new(second) })
+  }
+
   deadline = @hall.deadline
-  @hall.advance(now)
+  var dice = Dice { open: unpredictable_rng(), secret: unpredictable_rng() }
+  @hall.advance(now, edit dice)
   if @hall.deadline != deadline { tx.wake_all(deadline_moved) }
   @deliver_mail(edit tx)
 }
+
+fn unpredictable_rng() -> random.Rng { random.new(Random.below(Int.max_value())) }
 
 fn State.deliver_mail(edit self, edit tx: Tx) {
   for letter in @hall.take_mail() {
