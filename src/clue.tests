@@ -19,3 +19,14 @@ test "every stop has several true clues, and none gives it away" {
     expect Set.of(clues.map(clue => clue.sentence())).size >= 4
   }
 }
+
+// If a beat had fewer true clues than another, getting one of them would point to that beat.
+test "a clue makes none of its open beats likelier than another" {
+  tune = each(Tune.all)
+  var rng = random.new(1)
+  for stop in tune.beats() {
+    var counts = Map<Text, Int>()
+    for _ in 0..400 { counts.increment(draw(edit rng, tune, stop).sentence()) }
+    expect counts.size == 8 and counts.all((_, count) => 25 <= count <= 75)
+  }
+}

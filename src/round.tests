@@ -20,6 +20,32 @@ test "any beat may be the stop, and anyone may be first in line" {
   expect Set.of(rounds.map(round => round.walkers[0].name)) == Set.of(four)
 }
 
+test "whatever the picture shows, the music may stop on any beat" {
+  var stops = Map<Text, Set<Beat>>()
+  for seed in 0..2500 {
+    round = dealt(seed)
+    var sights = List<Text>()
+    for ring, turn in round.carousel.turns { sights.push("ring {ring} at {turn}") }
+    for walker in round.walkers { sights.push("{walker.name} at {walker.start}") }
+    for sight in sights { stops.get_or_insert(sight, Set()).add(round.stop) }
+  }
+
+  expect stops.size == 3 * 24 + 4 * 4
+  for _, beats in stops { expect beats == Set.of(Tune.waltz.beats()) }
+}
+
+// Eight clues are true of each beat, so two that are drawn separately match one time in eight.
+test "two players get the same clue no more and no less often than by chance" {
+  rounds = List.filled_by(800, seed => dealt(seed))
+  for one in 0..4 {
+    for other in 0..one {
+      matches =
+        rounds.count(round => round.walkers[one].hand.clue == round.walkers[other].hand.clue)
+      expect 70 <= matches <= 130
+    }
+  }
+}
+
 test "a list may be replaced, but not by a bad one" {
   var round = dealt(1)
   round.choose("ann", [:bear])
