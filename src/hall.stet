@@ -74,7 +74,7 @@ fn Hall.status(self, name: Name) -> Str {
 }
 
 fn Hall.look(edit self, name: Name, now: MonotonicTime) {
-  if @game?.round is not none { return @show_round(name, now) }
+  if @game?.round is not none { return @tell(name, @round_screen(name, now)) }
   next = if @game is none { "The game" } else { "The next round" }
   @tell(name, match @deadline {
     some(time) => "{next} starts in {screen.seconds(time - now)}."
@@ -119,5 +119,5 @@ fn Hall.vote(edit self, name: Name, tune: Tune) {
 fn Hall.tell(edit self, name: Name, text: Str) { @mail.push(Letter { to: name, text }) }
 
 fn Hall.tell_everyone(edit self, text: Str) {
-  for guest in @guests { @mail.push(Letter { to: guest, text }) }
+  @mail.append(@guests.map(guest => Letter { to: guest, text }))
 }

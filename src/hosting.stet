@@ -65,16 +65,19 @@ fn Hall.announce_removal(edit self, animal: Animal) {
 
 fn Hall.announce_round(edit self, now: MonotonicTime) {
   @deadline = now + @timing.choosing
-  for guest in copy @guests { @show_round(guest, now) }
+  @mail.append(@guests.map(guest => Letter { to: guest, text: @round_screen(guest, now) }))
 }
 
-fn Hall.show_round(edit self, name: Name, now: MonotonicTime) {
+fn Hall.round_screen(self, name: Name, now: MonotonicTime) -> Text {
   current = @game else panic("there's no game")
   playing = current.round else panic("the music isn't playing")
   deadline = @deadline else panic("a round has no deadline")
-  @tell(name, "\n=== Round {current.round_number} ===\n{screen.board(playing)}")
-  if screen.chart(playing, name) is some(chart) { @tell(name, chart) }
-  @tell(name, "The music stops when everyone has chosen, or in {screen.seconds(deadline - now)}.")
+  screen.round_page(
+    current.round_number,
+    playing.picture(),
+    screen.chart(playing, name),
+    deadline - now,
+  )
 }
 
 fn Hall.stop_music(edit self, now: MonotonicTime) {

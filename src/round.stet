@@ -60,6 +60,15 @@ pub fn Round.max_choices(self) -> Size {
   if @animals.size > 4 { 3 } else { min(@animals.size, 2) }
 }
 
+// What everyone may see of a round. `spots` is in the order of the walkers.
+pub data Picture { carousel: Carousel, animals: List<Animal>, spots: List<Spot>, max_choices: Size }
+pub data Spot { name: Name, start: Mark }
+
+pub fn Round.picture(self) -> Picture {
+  spots = @walkers.map(walker => Spot { name: walker.name, start: walker.start })
+  Picture { carousel: @carousel, animals: @animals, spots, max_choices: @max_choices() }
+}
+
 pub fn Round.place_of(self, name: Name) -> Size? {
   @walkers.find_where(walker => walker.name == name)
 }

@@ -96,7 +96,7 @@ test "a player's screen shows nothing of the stop or of the others' hands" (seed
     }
 
     other = Round { ..round, walkers, stop }
-    expect screen.board(other) == screen.board(round)
+    expect screen.board(other.picture()) == screen.board(round.picture())
     expect screen.chart(other, own.name) == screen.chart(round, own.name)
   }
 }

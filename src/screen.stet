@@ -1,7 +1,7 @@
 // How the game looks to the players.
 import ./carousel { Animal, Beat, Pace, Ring, Tune, reach, track_size }
 import ./command { Name }
-import ./round { Ending, ListRefusal, Round }
+import ./round { Ending, Hand, ListRefusal, Picture, Round }
 import ./scramble { Attempt }
 
 pub fn help() -> Text {
@@ -23,26 +23,34 @@ pub fn help() -> Text {
     """
 }
 
+// All that one guest is shown of a round. Only a player who is in it has a chart.
+pub fn round_page(number: Int, picture: Picture, own_chart: Text?, time_left: Duration) -> Text {
+  var parts: List<Text> = ["\n=== Round {number} ===", board(picture)]
+  if own_chart is some(text) { parts.push(text) }
+  parts.push("The music stops when everyone has chosen, or in {seconds(time_left)}.")
+  parts.join("\n")
+}
+
 // What everyone may see: the tune, and the carousel unrolled as it stands when the music starts.
-pub fn board(round: Round) -> Text {
-  tune = round.carousel.tune
+pub fn board(picture: Picture) -> Text {
+  tune = picture.carousel.tune
   beats = "{tune.first_beat} to {tune.last_beat()}"
   var lines: List<Text> = [
     "The organ plays a {tune.mood} {tune.name}, to stop on one of beats {beats}.",
   ]
   for ring in reverse Ring.all {
     var cells = List<Text>.filled(track_size, ".")
-    for animal in round.animals.filter(animal => animal.ring == ring) {
-      cells[round.carousel.mark_of(animal, 0)] = animal.name.first_bytes(1).upper_ascii()
+    for animal in picture.animals.filter(animal => animal.ring == ring) {
+      cells[picture.carousel.mark_of(animal, 0)] = animal.name.first_bytes(1).upper_ascii()
     }
 
     lines.push(track(ring.name, cells, speed_label(tune.speed(ring))))
   }
 
   var path = List<Text>.filled(track_size, ""), legend = List<Text>()
-  for place, walker in round.walkers {
-    path[walker.start] = "{place + 1}"
-    legend.push("{place + 1} {walker.name}")
+  for place, spot in picture.spots {
+    path[spot.start] = "{place + 1}"
+    legend.push("{place + 1} {spot.name}")
   }
 
   lines.push(track("path", path, "-> {Pace.slow.speed} to {Pace.fast.speed} a beat"))
@@ -59,23 +67,26 @@ fn speed_label(speed: Int) -> Text { "{if speed < 0 { "<-" } else { "->" }} {spe
 // What only this player sees: their clue, and how they'd stand on each beat that it leaves open.
 // It's none for someone who isn't in the round.
 pub fn chart(round: Round, name: Name) -> Text? {
-  hand = try round.hand_of(name)
-  place = try round.place_of(name)
-  beats = hand.clue.open_beats(round.carousel.tune)
+  draw_chart(round.picture(), try round.place_of(name), try round.hand_of(name))
+}
+
+// This isn't given the round, so it can't show the stop or another player's hand.
+fn draw_chart(picture: Picture, place: Size, hand: Hand) -> Text {
+  beats = hand.clue.open_beats(picture.carousel.tune)
   var lines: List<Text> = [
     "Your clue: {hand.clue.sentence()}",
     "Your steps to each animal (- out of reach, * nearest if the rest walk steady):",
     chart_row("pace", pace => " {pace.name}".pad_end(beats.size * cell_width)),
     chart_row("beat", _ => chart_cells(beats, beat => "{beat} ")),
   ]
-  for animal in round.animals {
+  for animal in picture.animals {
     lines.push(chart_row(animal.name, pace => {
-      chart_cells(beats, beat => chart_cell(round, place, pace, animal, beat))
+      chart_cells(beats, beat => chart_cell(picture, place, pace, animal, beat))
     }))
   }
 
   lines.push(
-    if hand.choices.is_empty() { prompt(round) } else { your_plan(hand.choices, hand.pace) }
+    if hand.choices.is_empty() { prompt(picture) } else { your_plan(hand.choices, hand.pace) }
   )
   lines.join("\n")
 }
@@ -91,18 +102,18 @@ fn chart_cells(beats: [Beat], cell: fn(Beat) -> Text) -> Text {
 }
 
 // The others' paces are secret, so this supposes that they're steady.
-fn chart_cell(round: Round, place: Size, pace: Pace, animal: Animal, beat: Beat) -> Text {
+fn chart_cell(picture: Picture, place: Size, pace: Pace, animal: Animal, beat: Beat) -> Text {
   var distances =
-    round.walkers.map(walker => round.carousel.distance(walker.start, :steady, animal, beat))
-  distances[place] = round.carousel.distance(round.walkers[place].start, pace, animal, beat)
+    picture.spots.map(spot => picture.carousel.distance(spot.start, :steady, animal, beat))
+  distances[place] = picture.carousel.distance(picture.spots[place].start, pace, animal, beat)
   if distances[place] > reach { return "- " }
   is_nearest = distances.find_min_by(distance => distance) == place
   "{distances[place]}{if is_nearest { "*" } else { " " }}"
 }
 
-fn prompt(round: Round) -> Text {
-  limit = round.max_choices()
-  example = round.animals.first_items(limit).map(animal => animal.name).join(" ")
+fn prompt(picture: Picture) -> Text {
+  limit = picture.max_choices
+  example = picture.animals.first_items(limit).map(animal => animal.name).join(" ")
   wanted = if limit == 1 { "the last animal" } else { "up to {limit} animals, best first," }
   "List {wanted} and a pace, as in: try {example} slow"
 }

@@ -7,7 +7,7 @@ fn sample_round() -> Round {
 }
 
 test "the board shows where everything starts" {
-  expect board(sample_round()) == """
+  expect board(sample_round().picture()) == """
     The organ plays a contrary tango, to stop on one of beats 4 to 11.
       inner  |. . . . . . . . . . . . . . . . . . . . . . . D | <- 2 a beat
       middle |. . . . . . . . . . . . . . . . . . . . C . . . | -> 4 a beat
