@@ -51,6 +51,19 @@ pub spec fn Game.is_dealt_one_animal_short(self) -> Bool {
     and playing.animals.size == @still_in.size - 1
 }
 
+// Whether two games differ only in what the viewer mustn't learn.
+pub spec fn Game.is_alike(self, other: Game, viewer: Name) -> Bool {
+  @players == other.players
+    and @still_in == other.still_in
+    and @animals == other.animals
+    and @round_number == other.round_number
+    and identical(@votes, other.votes)
+    and match @round {
+      some(playing) => other.round is some(twin) and playing.is_alike(twin, viewer)
+      none => other.round is none
+    }
+}
+
 pub fn Game.is_out(self, name: Name) -> Bool { @players.has(name) and not @still_in.has(name) }
 
 // If anyone is still in at that point, they've won.

@@ -4,9 +4,10 @@ import ./carousel { Animal, Pace, Tune }
 import ./command { Name, Request }
 import ./dice { Dice }
 import ./game { Game, max_players, min_players }
+import ./round
 import ./screen
 
-part hosting
+part hosting, secrecy
 
 pub const max_guests = 100
 
@@ -94,15 +95,20 @@ fn Hall.ready(edit self, name: Name) {
 }
 
 fn Hall.choose(edit self, name: Name, choices: [Animal], pace: Pace) {
-  edit current = @game else return @tell(name, screen.list_refusal(:not_walking))
-  is_change = current.round?.has_chosen(name) == true
-  current.choose(name, choices, pace) catch refusal {
-    return @tell(name, screen.list_refusal(refusal))
-  }
-
-  @tell(name, screen.your_plan(choices, pace))
-  if not is_change { @tell_everyone("{name} has chosen.") }
+  had_chosen = @has_chosen(name)
+  reply = @take_list(name, choices, pace)
+  @tell(name, reply)
+  if @has_chosen(name) and not had_chosen { @tell_everyone("{name} has chosen.") }
 }
+
+// Returns the reply, which only that player may see.
+fn Hall.take_list(edit self, name: Name, choices: [Animal], pace: Pace) -> Text {
+  edit current = @game else return screen.list_refusal(:not_walking)
+  current.choose(name, choices, pace) catch refusal { return screen.list_refusal(refusal) }
+  screen.your_plan(choices, pace)
+}
+
+fn Hall.has_chosen(self, name: Name) -> Bool { @game?.round?.has_chosen(name) == true }
 
 fn Hall.vote(edit self, name: Name, tune: Tune) {
   is_counted = edit @game is some(current) and current.vote(name, tune)
@@ -116,8 +122,30 @@ fn Hall.vote(edit self, name: Name, tune: Tune) {
   )
 }
 
-fn Hall.tell(edit self, name: Name, text: Str) { @mail.push(Letter { to: name, text }) }
+fn Hall.tell(edit self, name: Name, text: Str) {
+  claim every guest: Name {
+    texts_for(guest, @mail)
+      == if guest == name {
+        texts_for(guest, old @mail) + [Text(text)]
+      } else {
+        texts_for(guest, old @mail)
+      }
+  }
+
+  @mail.push(Letter { to: name, text })
+}
 
 fn Hall.tell_everyone(edit self, text: Str) {
-  @mail.append(@guests.map(guest => Letter { to: guest, text }))
+  claim every guest: Name {
+    texts_for(guest, @mail)
+      == texts_for(guest, old @mail) + texts_for(guest, @guests.map(to => Letter { to, text }))
+  }
+
+  @mail.append(@guests.map(to => Letter { to, text }))
+}
+
+// What this mail says to one guest.
+spec fn texts_for(guest: Name, mail: [Letter]) -> [Text] {
+  opaque
+  mail.filter(letter => letter.to == guest).map(letter => letter.text)
 }

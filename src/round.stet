@@ -6,6 +6,8 @@ import ./command { Name }
 import ./dice { Dice }
 import ./scramble { Claimant, Scramble, none_shared }
 
+part alike
+
 // What only one player may know. `choices` is empty until they've made a list.
 pub data Hand { clue: Clue, choices: List<Animal> = [], pace: Pace = :steady }
 
@@ -101,14 +103,19 @@ pub fn Round.choose(edit self, name: Name, choices: [Animal], pace: Pace = :stea
   }
 
   place = @place_of(name) else fail ListRefusal.not_walking
-  for rank, animal in choices {
-    if not @animals.has(animal) { fail ListRefusal.not_here(animal) }
-    if choices[..rank].has(animal) { fail ListRefusal.repeated(animal) }
-  }
-
-  if choices.size > @max_choices() { fail ListRefusal.too_many(@max_choices()) }
+  if flaw_in(choices, @animals, @max_choices()) is some(refusal) { fail refusal }
   @walkers[place].hand.choices = choices
   @walkers[place].hand.pace = pace
+}
+
+// This isn't given the round, so a refusal can't depend on a secret.
+fn flaw_in(choices: [Animal], animals: [Animal], limit: Size) -> ListRefusal? {
+  for rank, animal in choices {
+    if not animals.has(animal) { return :not_here(animal) }
+    if choices[..rank].has(animal) { return :repeated(animal) }
+  }
+
+  if choices.size > limit { :too_many(limit) } else { none }
 }
 
 pub fn Round.withdraw(edit self, name: Name) { @walkers.retain(walker => walker.name != name) }
