@@ -39,3 +39,55 @@ pub proof fn alike_without(ones: [Walker], others: [Walker], viewer: Name, name:
     alike_without(ones[..ones.size - 1], others[..ones.size - 1], viewer, name)
   }
 }
+
+// What `deal` will show everyone, given its open dice. Only proofs call this.
+pub fn layout_from(open: Rng, tune: Tune, players: [Name]) -> Layout {
+  var rng = open
+  lay_out(edit rng, tune, players)
+}
+
+pub fn Round.layout(self) -> Layout { Layout { carousel: @carousel, spots: @picture().spots } }
+
+// Whether nobody has picked a list or a pace yet.
+pub spec fn Round.is_fresh(self) -> Bool {
+  every walker in @walkers {
+    walker.hand.choices.is_empty() and walker.hand.pace == :steady
+  }
+}
+
+// Whether two new rounds are laid out the same, and give the viewer the same clue or none.
+pub spec fn Round.is_dealt_like(self, other: Round, viewer: Name) -> Bool {
+  @is_fresh()
+    and other.is_fresh()
+    and @animals == other.animals
+    and @layout() == other.layout()
+    and @hand_of(viewer)?.clue == other.hand_of(viewer)?.clue
+}
+
+pub proof fn like_deals_are_alike(one: Round, other: Round, viewer: Name) {
+  require one.is_dealt_like(other, viewer)
+  claim one.is_alike(other, viewer)
+
+  prove every at, walker in one.walkers {
+    one.picture().spots[at] == other.picture().spots[at] and walker.name == other.walkers[at].name
+  }
+
+  prove one.place_of(viewer) == other.place_of(viewer)
+  prove every at, walker in one.walkers {
+    if walker.name == viewer { one.place_of(viewer) == at }
+  }
+}
+
+// Everyone sees what the open dice decide, so the stopping beat mustn't depend on those.
+pub fn stop_ignores_open_dice(
+  edit dice: Dice,
+  edit other_dice: Dice,
+  tune: Tune,
+  players: [Name],
+  animals: [Animal],
+) -> Bool {
+  proved require players.all_distinct(name => name) and identical(dice.secret, other_dice.secret)
+  claim result
+
+  deal(edit dice, tune, players, animals).stop == deal(edit other_dice, tune, players, animals).stop
+}

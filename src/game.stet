@@ -3,7 +3,7 @@ import random { Rng }
 import ./carousel { Animal, Pace, Tune }
 import ./command { Name }
 import ./dice { Dice }
-import ./round { Ending, ListRefusal, Round }
+import ./round { Ending, Layout, ListRefusal, Round }
 
 pub const min_players = 4
 pub const max_players = 10
@@ -38,6 +38,13 @@ pub fn start(edit dice: Dice, players: [Name]) -> Game {
   proved require min_players <= players.size <= max_players
   proved require players.all_distinct(name => name)
   claim result.still_in == players and result.is_dealt_one_animal_short()
+  claim result.players == players and result.round_number == 1 and result.votes.is_empty()
+
+  // All that's public comes from the open dice.
+  claim result.animals == Animal.all.first_items(players.size - 1)
+  claim result.round is some(playing)
+    and playing.is_fresh()
+    and playing.layout() == round.layout_from(old dice.open, :waltz, players)
 
   animals = Animal.all.first_items(players.size - 1)
   first_round = round.deal(edit dice, :waltz, players, animals)
@@ -62,6 +69,17 @@ pub spec fn Game.is_alike(self, other: Game, viewer: Name) -> Bool {
       some(playing) => other.round is some(twin) and playing.is_alike(twin, viewer)
       none => other.round is none
     }
+}
+
+// Whether two games have just begun rounds that are dealt alike.
+pub spec fn Game.is_dealt_like(self, other: Game, viewer: Name) -> Bool {
+  @players == other.players
+    and @still_in == other.still_in
+    and @round_number == other.round_number
+    and identical(@votes, other.votes)
+    and @round is some(playing)
+    and other.round is some(twin)
+    and playing.is_dealt_like(twin, viewer)
 }
 
 pub fn Game.is_out(self, name: Name) -> Bool { @players.has(name) and not @still_in.has(name) }
@@ -136,7 +154,7 @@ pub fn Game.start_round(edit self, edit dice: Dice) -> Changeover {
   }
 
   claim @round is some(playing) and result.votes == (old self).votes_for(playing.carousel.tune)
-  claim @votes.is_empty()
+  claim @players == old @players and @round_number == old @round_number + 1 and @votes.is_empty()
 
   // The animals are the last round's, less those that are reported as removed.
   claim is_permutation(@animals + result.removed, old @animals)
@@ -144,17 +162,37 @@ pub fn Game.start_round(edit self, edit dice: Dice) -> Changeover {
     result.removed.has(animal) == ((old @animals).has(animal) and not @animals.has(animal))
   }
 
+  // All that's public comes from the open dice.
+  claim @round is some(playing)
+    and playing.is_fresh()
+    and (result, @animals, playing.layout()) == (old self).preview(old dice.open)
+
   tune = @elect_tune(edit dice.open)
   votes = @votes_for(tune)
-  var removed = List<Animal>()
-  while @animals.size >= @still_in.size {
-    removed.push(@animals.remove(dice.open.below(@animals.size)))
-  }
-
-  @votes.clear()
+  removed = take_away(edit @animals, @still_in.size - 1, edit dice.open)
+  @votes = Map()
   @round_number += 1
   @round = round.deal(edit dice, tune, @still_in, @animals)
   Changeover { removed, votes }
+}
+
+// What `start_round` will show everyone. Only proofs call this.
+pub fn Game.preview(self, open: Rng) -> (Changeover, List<Animal>, Layout) {
+  var rng = open, animals = copy @animals
+  tune = @elect_tune(edit rng)
+  removed = take_away(edit animals, @still_in.size - 1, edit rng)
+  (
+    Changeover { removed, votes: @votes_for(tune) },
+    animals,
+    round.layout_from(rng, tune, @still_in),
+  )
+}
+
+// Removes animals at random until only `left` remain, and returns them.
+fn take_away(edit animals: List<Animal>, left: Size, edit rng: Rng) -> List<Animal> {
+  var removed = List<Animal>()
+  while animals.size > left { removed.push(animals.remove(rng.below(animals.size))) }
+  removed
 }
 
 // Someone who disconnects leaves no list and no vote behind.

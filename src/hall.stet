@@ -1,10 +1,11 @@
 // Everyone who is connected, the line for the next game, and the game in progress. The hall never
 // waits or sends: it's told the time, and leaves letters to be delivered.
 import ./carousel { Animal, Pace, Tune }
+import ./clue { Clue }
 import ./command { Name, Request }
 import ./dice { Dice }
-import ./game { Game, max_players, min_players }
-import ./round
+import ./game { Changeover, Game, max_players, min_players }
+import ./round { Round }
 import ./screen
 
 part hosting, secrecy
@@ -25,7 +26,7 @@ pub type Hall {
   pub readonly deadline: MonotonicTime? = none,  // when `advance` next has something to do
   mail: List<Letter> = [],
 }
-  claim @line.all_distinct(name => name)
+  claim @guests.all_distinct(name => name) and @line.all_distinct(name => name)
 
 pub fn Hall.new(timing: Timing) -> Hall { Hall { timing } }
 
@@ -136,16 +137,25 @@ fn Hall.tell(edit self, name: Name, text: Str) {
 }
 
 fn Hall.tell_everyone(edit self, text: Str) {
-  claim every guest: Name {
-    texts_for(guest, @mail)
-      == texts_for(guest, old @mail) + texts_for(guest, @guests.map(to => Letter { to, text }))
-  }
+  claim @is_sent_to_everyone(old self, [Text(text)])
 
-  @mail.append(@guests.map(to => Letter { to, text }))
+  for guest in copy @guests { @tell(guest, text) }
 }
 
 // What this mail says to one guest.
 spec fn texts_for(guest: Name, mail: [Letter]) -> [Text] {
   opaque
   mail.filter(letter => letter.to == guest).map(letter => letter.text)
+}
+
+// Whether each guest has been sent these texts since `earlier`, and nothing else has happened.
+spec fn Hall.is_sent_to_everyone(self, earlier: Hall, texts: [Text]) -> Bool {
+  identical(self, Hall { ..earlier, mail: @mail }) and every guest: Name {
+    texts_for(guest, @mail)
+      == if @guests.has(guest) {
+        texts_for(guest, earlier.mail) + texts
+      } else {
+        texts_for(guest, earlier.mail)
+      }
+  }
 }

@@ -39,33 +39,49 @@ fn Hall.gather(edit self, now: MonotonicTime, edit dice: Dice) {
 
 fn Hall.start_round(edit self, now: MonotonicTime, edit dice: Dice) {
   // The animals that are announced are just those that were on the carousel and no longer are.
-  claim (old @game) is some(earlier) and @game is some(later) and every animal: Animal {
-    (Hall.announce_removal(animal: animal) called)
-      == (earlier.animals.has(animal) and not later.animals.has(animal))
-  }
+  claim Hall.announce_changeover.calls.size == 1
+  claim (old @game) is some(earlier)
+    and @game is some(later)
+    and any Hall.announce_changeover(_, changeover) returned _ {
+      every animal: Animal {
+        changeover.removed.has(animal)
+          == (earlier.animals.has(animal) and not later.animals.has(animal))
+      }
+    }
 
   edit current = @game else panic("there's no game")
   changeover = current.start_round(edit dice)
-  for at, animal in changeover.removed {
-    invariant every done in changeover.removed[..at] { Hall.announce_removal(animal: done) called }
-
-    @announce_removal(animal)
-  }
-
-  if changeover.votes > 0 {
-    @tell_everyone("The next tune was chosen with {changeover.votes.with_noun("vote", "votes")}.")
-  }
-
+  @announce_changeover(changeover)
   @announce_round(now)
 }
 
-fn Hall.announce_removal(edit self, animal: Animal) {
-  @tell_everyone("The attendant takes away the {animal.name}.")
+fn Hall.announce_changeover(edit self, changeover: Changeover) {
+  claim @is_sent_to_everyone(old self, screen.changeover(changeover))
+
+  lines = screen.changeover(changeover)
+  for at, line in lines {
+    invariant @is_sent_to_everyone(old self, lines[..at])
+
+    @tell_everyone(line)
+  }
 }
 
 fn Hall.announce_round(edit self, now: MonotonicTime) {
+  claim identical(self, Hall { ..old self, mail: @mail, deadline: @deadline })
+    and @deadline == now + @timing.choosing
+
+  // Each guest gets their own screen, and nobody else's.
+  claim every guest: Name {
+    texts_for(guest, @mail)
+      == if @guests.has(guest) {
+        texts_for(guest, old @mail) + [@round_screen(guest, now)]
+      } else {
+        texts_for(guest, old @mail)
+      }
+  }
+
   @deadline = now + @timing.choosing
-  @mail.append(@guests.map(guest => Letter { to: guest, text: @round_screen(guest, now) }))
+  for guest in copy @guests { @tell(guest, @round_screen(guest, now)) }
 }
 
 fn Hall.round_screen(self, name: Name, now: MonotonicTime) -> Text {
@@ -81,6 +97,11 @@ fn Hall.round_screen(self, name: Name, now: MonotonicTime) -> Text {
 }
 
 fn Hall.stop_music(edit self, now: MonotonicTime) {
+  claim @timing == old @timing
+    and @game is some(stopped)
+    and stopped.round is none
+    and (stopped.is_over() or @deadline == now + @timing.pause)
+
   edit current = @game else panic("there's no game")
   ending = current.stop_music()
   is_over = current.is_over()
@@ -89,7 +110,7 @@ fn Hall.stop_music(edit self, now: MonotonicTime) {
   if is_over { return }
 
   @deadline = now + @timing.pause
-  for voter in voters { @tell(voter, screen.ballot()) }
+  @mail.append(voters.map(voter => Letter { to: voter, text: screen.ballot() }))
   @tell_everyone("The next round starts in {screen.seconds(@timing.pause)}.")
 }
 

@@ -1,5 +1,6 @@
 // One round, from the deal until the music stops. The hands and the stopping beat are private to
 // this module. Until the end, it gives out a hand only by its player's name.
+import random { Rng }
 import ./carousel { Animal, Beat, Carousel, Mark, Pace, Tune, reach, track_size }
 import ./clue { Clue }
 import ./command { Name }
@@ -33,28 +34,54 @@ pub type Round {
     every animal in walker.hand.choices { @animals.has(animal) }
   }
 
-// Spaces the players evenly round the path in a random order, and gives each a clue.
+// Picks the stopping beat, lays out the round and gives each player a clue.
 pub fn deal(edit dice: Dice, tune: Tune, players: [Name], animals: [Animal]) -> Round {
   proved require players.all_distinct(name => name)
   claim result.walkers.size == players.size and result.animals == animals
   claim every walker in result.walkers { players.has(walker.name) }
   claim is_permutation(result.walkers.map(walker => walker.name), players)
 
-  stop: Beat = dice.secret.between(tune.first_beat, tune.last_beat())
-  var turns: [Mark; 3] = [0; 3]
-  for edit turn in turns { turn = dice.open.below(track_size) }
+  // All that's public comes from the open dice, and nobody has a list or a pace yet.
+  claim result.layout() == layout_from(old dice.open, tune, players) and result.is_fresh()
 
-  var order = copy players
-  dice.open.shuffle(edit order)
+  stop: Beat = dice.secret.between(tune.first_beat, tune.last_beat())
+  Layout { carousel, spots } = lay_out(edit dice.open, tune, players)
   var walkers = List<Walker>()
-  for place, name in order {
-    invariant walkers.map(walker => walker.name) == order[..place]
+  for place, spot in spots {
+    invariant walkers.map(walker => walker.name) == spots[..place].map(each => each.name)
+    invariant every at, walker in walkers {
+      walker.name == spots[at].name
+        and walker.start == spots[at].start
+        and walker.hand.choices.is_empty()
+        and walker.hand.pace == :steady
+    }
 
     hand = Hand { clue: clue.draw(edit dice.secret, tune, stop) }
-    walkers.push(Walker { name, start: place * track_size / order.size, hand })
+    walkers.push(Walker { name: spot.name, start: spot.start, hand })
   }
 
-  Round { carousel: Carousel { tune, turns }, animals, walkers, stop }
+  Round { carousel, animals, walkers, stop }
+}
+
+pub data Layout { carousel: Carousel, spots: List<Spot> }
+
+// Turns the rings, and spaces the players evenly round the path in a random order.
+fn lay_out(edit rng: Rng, tune: Tune, players: [Name]) -> Layout {
+  claim result.carousel.tune == tune
+    and is_permutation(result.spots.map(spot => spot.name), players)
+
+  var turns: [Mark; 3] = [0; 3]
+  for edit turn in turns { turn = rng.below(track_size) }
+
+  var order = copy players
+  rng.shuffle(edit order)
+  spots = List.filled_by(order.size, place => Spot {
+    name: order[place],
+    start: place * track_size / order.size,
+  })
+
+  prove spots.map(spot => spot.name) == order
+  Layout { carousel: Carousel { tune, turns }, spots }
 }
 
 // A list that could name every animal would make the clues useless (see NOTES.md).

@@ -1,6 +1,7 @@
 // How the game looks to the players.
 import ./carousel { Animal, Beat, Pace, Ring, Tune, reach, track_size }
 import ./command { Name }
+import ./game { Changeover }
 import ./round { Ending, Hand, ListRefusal, Picture, Round }
 import ./scramble { Attempt }
 
@@ -181,6 +182,20 @@ pub fn verdict(ending: Ending) -> Text {
   if ending.is_replayed() { return "Nobody got a seat, so nobody is out." }
   out = ending.standing()
   if out.is_empty() { "Everyone got a seat." } else { "Out: {out.join(", ")}." }
+}
+
+pub fn changeover(news: Changeover) -> List<Text> {
+  claim result.size == news.removed.size + Int(news.votes > 0)
+  claim every at, animal in news.removed {
+    result[at] == "The attendant takes away the {animal.name}."
+  }
+
+  var lines = news.removed.map(animal => "The attendant takes away the {animal.name}.")
+  if news.votes > 0 {
+    lines.push("The next tune was chosen with {news.votes.with_noun("vote", "votes")}.")
+  }
+
+  lines
 }
 
 pub fn ballot() -> Text {

@@ -117,6 +117,139 @@ pub fn listing_keeps_secrets(
   other.handle(name, :try_for(other_plan.choices, other_plan.pace), now)
 }
 
+// The hall does whatever is due, short of stopping the music. If it deals a round, it may have
+// different secret dice in each, and the viewer can only tell that from their own clue.
+pub fn advancing_keeps_secrets(
+  edit one: Hall,
+  edit other: Hall,
+  viewer: Name,
+  now: MonotonicTime,
+  edit dice: Dice,
+  edit other_dice: Dice,
+) {
+  proved require are_alike(one, other, viewer) and not one.is_time_to_stop(now)
+  proved require identical(dice.open, other_dice.open)
+  claim if one.clue_of(viewer) == other.clue_of(viewer) { are_alike(one, other, viewer) }
+
+  var twins = Twins { one, other, viewer, dice, other_dice }
+  one.advance(now, edit dice)
+  other.advance(now, edit other_dice)
+
+  // The prover is shown the same steps one at a time, on copies.
+  if twins.one.game is some(current) and not current.is_over() {
+    if current.round is none and twins.one.is_past_deadline(now) { twins.start_round(now) }
+    prove identical(one, twins.one) and identical(other, twins.other)
+  } else {
+    twins.end_game()
+    twins.gather(now)
+    prove identical(one, twins.one) and identical(other, twins.other)
+  }
+
+  _ = twins
+}
+
+// Stopping the music ends a round's secrets, but the same step may end the game and deal the next.
+pub fn stopping_keeps_new_secrets(
+  edit one: Hall,
+  edit other: Hall,
+  viewer: Name,
+  now: MonotonicTime,
+  edit dice: Dice,
+  edit other_dice: Dice,
+) {
+  proved require identical(one, other) and one.is_time_to_stop(now)
+  proved require identical(dice.open, other_dice.open)
+  claim if one.clue_of(viewer) == other.clue_of(viewer) { are_alike(one, other, viewer) }
+
+  var stopped = copy one
+  stopped.stop_music(now)
+  var twins = Twins { one: stopped, other: stopped, viewer, dice, other_dice }
+  prove twins.are_alike()
+  one.advance(now, edit dice)
+  other.advance(now, edit other_dice)
+  if stopped.game?.is_over() == true {
+    twins.end_game()
+    twins.gather(now)
+    prove identical(one, twins.one) and identical(other, twins.other)
+  } else {
+    prove identical(one, stopped) and identical(other, stopped)
+  }
+
+  _ = twins
+}
+
+spec fn Hall.is_time_to_stop(self, now: MonotonicTime) -> Bool {
+  @game is some(current)
+    and current.still_in.size > 1
+    and current.round is some(playing)
+    and ((@deadline is some(time) and now >= time)
+      or every walker in playing.walkers { walker.has_chosen() })
+}
+
+spec fn Hall.clue_of(self, name: Name) -> Clue? { @game?.round?.hand_of(name)?.clue }
+
+// Two halls, each with its own dice.
+data Twins { one: Hall, other: Hall, viewer: Name, dice: Dice, other_dice: Dice }
+
+spec fn Twins.are_alike(self) -> Bool { are_alike(@one, @other, @viewer) }
+spec fn Twins.have_same_clue(self) -> Bool { @one.clue_of(@viewer) == @other.clue_of(@viewer) }
+
+fn Twins.end_game(edit self) {
+  winner = (@one.game else return).still_in.first()
+  @one.end_game(winner)
+  @other.end_game(winner)
+}
+
+fn Twins.gather(edit self, now: MonotonicTime) {
+  proved require @are_alike() and identical(@dice.open, @other_dice.open) and @one.game is none
+  claim if @have_same_clue() { @are_alike() }
+
+  @one.gather(now, edit @dice)
+  @other.gather(now, edit @other_dice)
+  prove (@one.game is none) == (@other.game is none) and @one.deadline == @other.deadline
+  prove if @one.game is some(current) and @other.game is some(twin) and @have_same_clue() {
+    current.is_dealt_like(twin, @viewer)
+  }
+
+  proof new_rounds_agree(@one.game, @other.game, @viewer)
+}
+
+fn Twins.start_round(edit self, now: MonotonicTime) {
+  proved require @are_alike() and identical(@dice.open, @other_dice.open)
+  proved require @one.game is some(current) and current.round is none
+  claim if @have_same_clue() { @are_alike() }
+
+  prove identical(@one.game, @other.game)
+  @one.start_round(now, edit @dice)
+  @other.start_round(now, edit @other_dice)
+  prove @one.game is not none and @other.game is not none and @one.deadline == @other.deadline
+  prove if @one.game is some(current) and @other.game is some(twin) and @have_same_clue() {
+    current.is_dealt_like(twin, @viewer)
+  }
+
+  proof new_rounds_agree(@one.game, @other.game, @viewer)
+}
+
+proof fn new_rounds_agree(one: Game?, other: Game?, viewer: Name) {
+  claim if one is some(current) and other is some(twin) and current.is_dealt_like(twin, viewer) {
+    current.is_alike(twin, viewer)
+  }
+
+  claim if one?.round is some(playing)
+      and other?.round is some(twin)
+      and playing.is_dealt_like(twin, viewer) {
+    playing.picture() == twin.picture()
+      and screen.chart(playing, viewer) == screen.chart(twin, viewer)
+  }
+
+  if one?.round is some(playing)
+      and other?.round is some(twin)
+      and playing.is_dealt_like(twin, viewer) {
+    round.like_deals_are_alike(playing, twin, viewer)
+    round.alike_rounds_agree(playing, twin, viewer, viewer)
+  }
+}
+
 proof fn rounds_agree(one: Hall, other: Hall, viewer: Name, name: Name) {
   require are_alike(one, other, viewer)
   claim one.has_chosen(name) == other.has_chosen(name)
