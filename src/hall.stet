@@ -32,7 +32,17 @@ pub fn Hall.new(timing: Timing) -> Hall { Hall { timing } }
 
 pub fn Hall.take_mail(edit self) -> List<Letter> { replace(edit @mail, []) }
 
+// Nothing that a guest does moves the deadline, or starts or ends a game or a round by itself.
+pub spec fn Hall.keeps_time_with(self, earlier: Hall) -> Bool {
+  @deadline == earlier.deadline
+    and @timing == earlier.timing
+    and @game?.round_number == earlier.game?.round_number
+    and (@game?.round is none) == (earlier.game?.round is none)
+}
+
 pub fn Hall.join(edit self, name: Name) fails JoinRefusal {
+  claim @keeps_time_with(old self)
+
   if @guests.has(name) { fail JoinRefusal.name_taken }
   if @guests.size >= max_guests { fail JoinRefusal.hall_full }
   @tell_everyone("{name} arrives.")
@@ -43,6 +53,8 @@ pub fn Hall.join(edit self, name: Name) fails JoinRefusal {
 }
 
 pub fn Hall.leave(edit self, name: Name) {
+  claim @keeps_time_with(old self)
+
   @guests.retain(guest => guest != name)
   @line.retain(guest => guest != name)
   if edit @game is some(current) { current.withdraw(name) }
@@ -50,6 +62,8 @@ pub fn Hall.leave(edit self, name: Name) {
 }
 
 pub fn Hall.handle(edit self, name: Name, request: Request, now: MonotonicTime) {
+  claim @keeps_time_with(old self)
+
   match request {
     :who => @who(name)
     :look => @look(name, now)

@@ -3,6 +3,25 @@ part of hall
 
 // Does whatever is due. Call it after every change, and at the deadline.
 pub fn Hall.advance(edit self, now: MonotonicTime, edit dice: Dice) {
+  // The music stops as soon as time is up or everyone has chosen, and no sooner.
+  claim (Hall.stop_music called) == (old self).is_time_to_stop(now)
+
+  // A game's deadline stays where it is until the next round or break begins.
+  claim if (old @game) is some(current)
+      and current.still_in.size > 1
+      and (old @deadline) is some(time) {
+    if current.round is none and now >= time {
+      @game?.round is not none and @deadline == now + @timing.choosing
+    } else if not (old self).is_time_to_stop(now) {
+      identical(self, old self)
+    }
+  }
+
+  // A game that goes on has at least two players, and a deadline.
+  claim if @game is some(current) {
+    current.still_in.size > 1 and (@deadline is not none or identical(self, old self))
+  }
+
   if @game is some(current) and not current.is_over() {
     is_due = @is_past_deadline(now)
     if current.round is some(playing) {
@@ -14,6 +33,14 @@ pub fn Hall.advance(edit self, now: MonotonicTime, edit dice: Dice) {
 
   if @game is some(current) and current.is_over() { @end_game(current.still_in.first()) }
   if @game is none { @gather(now, edit dice) }
+}
+
+spec fn Hall.is_time_to_stop(self, now: MonotonicTime) -> Bool {
+  @game is some(current)
+    and current.still_in.size > 1
+    and current.round is some(playing)
+    and ((@deadline is some(time) and now >= time)
+      or every walker in playing.walkers { walker.has_chosen() })
 }
 
 fn Hall.is_past_deadline(self, now: MonotonicTime) -> Bool {

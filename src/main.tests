@@ -139,6 +139,45 @@ test "silent players hold up a round for a minute at most" with scenarios {
   })
 }
 
+test "a player who stops reading holds up nobody, and is cut off" with scenarios {
+  with_server(() => {
+    _ = start_game(four)
+    for name in four[1..] { _ = send(name, "try bear\n") }
+
+    // This asks for far more than the network and the outbox hold, and never reads it.
+    _ = write_bytes("ann", "look\n".repeat(400), 0s)
+    wait(55s)
+    expect send("bob", "who\n")
+      .ends_with("Here: ann (playing), bob (playing), cy (playing), dee (playing).\n")
+    wait(10s)
+    heard = receive("bob")
+    expect heard.contains("*** The music stops") and heard.contains("ann leaves.")
+  })
+}
+
+test "a silent client is dropped after a minute, or after an hour if it has a name" with scenarios {
+  with_server(() => {
+    join("ann")
+    expect receive("nameless") == welcome
+    wait(55s)
+    expect not write_bytes("nameless", "", 1s).is_closed()
+    wait(5s)
+    expect write_bytes("nameless", "", 1s).is_closed()
+
+    wait(58m)
+    expect receive("ann") == ""
+    wait(2m)
+    expect receive("ann") == "You've been quiet for too long. Goodbye.\n"
+  })
+}
+
+test "a line that's too long closes a connection that has no name" with scenarios {
+  with_server(() => {
+    reply = write_bytes("other", "{"x".repeat(300)}\n", 1s)
+    expect reply.bytes().ends_with("! That line is too long.\n") and reply.is_closed()
+  })
+}
+
 test "the last player who is still connected wins" with scenarios {
   with_server(() => {
     _ = start_game(four)

@@ -178,14 +178,6 @@ pub fn stopping_keeps_new_secrets(
   _ = twins
 }
 
-spec fn Hall.is_time_to_stop(self, now: MonotonicTime) -> Bool {
-  @game is some(current)
-    and current.still_in.size > 1
-    and current.round is some(playing)
-    and ((@deadline is some(time) and now >= time)
-      or every walker in playing.walkers { walker.has_chosen() })
-}
-
 spec fn Hall.clue_of(self, name: Name) -> Clue? { @game?.round?.hand_of(name)?.clue }
 
 // Two halls, each with its own dice.
