@@ -214,39 +214,129 @@ test "the first deal is different each time that the server starts" with scenari
   })
 }
 
-// Picks animals and a pace at random, and sends them.
-fn play_at_random(edit rng: random.Rng, name: Str, screen: Str) -> (Play, Text) {
-  animals = referee.animals_on(screen)
-  choices = rng.sample(animals, if animals.size > 4 { 3 } else { 2 })
-  pace = rng.between(1, 3)
-  reply = send(name, "try {choices.join(" ")} {["slow", "steady", "fast"][pace - 1]}\n")
-  (Play { name, screen, choices, pace }, reply)
+// Guests who act at random, and what each has been sent that hasn't been judged yet.
+type Crowd { names: List<Text>, rng: random.Rng, heard: Map<Text, Text> = Map(), ties: Int = 0 }
+
+fn Crowd.say(edit self, name: Str, line: Str) {
+  reply = send(name, "{line}\n")
+  @heard.get_or_insert(name, "").add(reply)
+}
+
+// Returns all that each guest has been sent since the last call.
+fn Crowd.collect(edit self) -> Map<Text, Text> {
+  Map.of(@names, name => (name, (@heard.swap_remove(name) else "") + receive(name)))
+}
+
+// Everyone sees the same picture, and only those who are in see more, even if they look again.
+fn check_screens(screens: Map<Text, Text>, still_in: [Text]) {
+  picture = picture_in(screens[still_in[0]])
+  expect referee.players_on(picture).sorted() == still_in.sorted()
+  expect referee.animals_on(picture).size == still_in.size - 1
+  for name, screen in screens {
+    page = page_in(screen)
+    expect page_in(send(name, "look\n")) == page
+    if still_in.has(name) {
+      expect picture_in(screen) == picture and screen.count("Your clue: ") == 1
+      referee.check_chart(screen, name)
+    } else {
+      expect page == picture
+    }
+  }
+}
+
+fn page_in(screen: Str) -> Str {
+  (screen.cut_text("=== Round").1 else panic("no round")).cut_text("The music stops when").0
+}
+
+fn picture_in(screen: Str) -> Str { page_in(screen).cut_text("Your clue: ").0 }
+
+// Each player picks animals and a pace. Returns who is still in, and what each guest heard after
+// the music stopped.
+fn Crowd.play_round(
+  edit self,
+  screens: Map<Text, Text>,
+  players: [Text],
+) -> (List<Text>, Map<Text, Text>) {
+  var plays = List<Play>()
+  for name in players {
+    animals = referee.animals_on(screens[name])
+    choices = @rng.sample(animals, if animals.size > 4 { 3 } else { 2 })
+    pace = @rng.between(1, 3)
+    @say(name, "try {choices.join(" ")} {["slow", "steady", "fast"][pace - 1]}")
+    plays.push(Play { name, screen: screens[name], choices, pace })
+  }
+
+  var endings = Map<Text, Text>()
+  for guest, heard in @collect() {
+    (before, ending) = heard.cut_text("\n*** ")
+    endings[guest] = ending else panic("the music didn't stop")
+
+    // Until then, a guest hears their own plan, and of the others only that they've chosen.
+    expect before.count("You'll walk") == Int(players.has(guest))
+    news = before.lines().filter(line => not line.starts_with("You'll walk"))
+    expect news.join("\n") == players.map(name => "{name} has chosen.").join("\n")
+  }
+
+  story = endings[players[0]]
+  for _, ending in endings { expect without_ballot(ending) == without_ballot(story) }
+  ruling = referee.check_round(plays, story)
+  @ties += ruling.ties
+  (ruling.still_in, endings)
+}
+
+fn without_ballot(text: Str) -> List<Str> {
+  text.lines()
+    .filter(line => not line.starts_with("You're out") and not line.contains("ring speeds"))
+}
+
+// Most guests try to vote, some of them twice. Returns the votes that should count.
+fn Crowd.vote(edit self, out: [Text]) -> List<Text> {
+  var votes = Map<Text, Text>()
+  for name in @names {
+    for _ in 0..@rng.below(3) {
+      tune = ["lullaby", "waltz", "tango", "galop"][@rng.below(4)]
+      expect send(name, "vote {tune}\n").starts_with("!") == not out.has(name)
+      if out.has(name) { votes[name] = tune }
+    }
+  }
+
+  votes.values()
+}
+
+fn Crowd.play_game(edit self, players: [Text]) {
+  for name in players { @say(name, "ready") }
+  if players.size < 10 { wait(30s) }
+  var screens = @collect(), still_in = copy players
+  loop {
+    check_screens(screens, still_in)
+    (survivors, endings) = @play_round(screens, still_in)
+    still_in = survivors
+    if still_in is [winner] {
+      expect endings[winner].ends_with(
+        "\n{winner} wins the game! Type `ready` to play the next one.\n"
+      )
+      return
+    }
+
+    out = players.filter(name => not still_in.has(name))
+    for name, ending in endings { expect ending.contains("You're out") == out.has(name) }
+    votes = @vote(out)
+    wait(15s)
+    next_screens = @collect()
+    for name, screen in next_screens { referee.check_changeover(screens[name], screen, votes) }
+    screens = next_screens
+  }
 }
 
 test "a referee finds no fault in whole games of every size" with scenarios {
-  count = each(4..=10)
-  var rng = random.new(count)
+  set_time_limit(120s)
   with_server(() => {
-    var names = List.filled_by(count, number => "p{number}")
-    var screens = start_game(names)
-    loop {
-      var plays = List<Play>(), story = ""
-      for at, name in names {
-        expect referee.animals_on(screens[at]).size == names.size - 1
-        (play, reply) = play_at_random(edit rng, name, screens[at])
-        plays.push(play)
-        story = reply
-      }
-
-      seated = referee.check_round(plays, story)
-      if seated is [winner] {
-        expect story.contains("\n{winner} wins the game!")
-        break
-      }
-
-      if not seated.is_empty() { names = seated }
-      wait(15s)
-      screens = names.map(name => receive(name))
+    var crowd = Crowd { names: List.filled_by(11, number => "p{number}"), rng: random.new(1) }
+    for name in crowd.names { join(name) }
+    for _ in 0..2 {
+      for count in 4..=10 { crowd.play_game(crowd.rng.sample(crowd.names, count)) }
     }
+
+    expect crowd.ties > 0
   })
 }

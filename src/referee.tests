@@ -4,59 +4,159 @@
 // `screen` is the round as one player was shown it. `pace` is in steps a beat.
 pub data Play { name: Text, screen: Text, choices: List<Text>, pace: Int }
 
-// The animals in a player's chart.
+const animal_names: List<Text> = [
+  "bear", "camel", "dragon", "elephant", "frog", "giraffe", "horse", "lion", "swan",
+]
+
+const rings: List<Text> = ["  outer  |", "  middle |", "  inner  |"]
+
+// The animals in the picture of the carousel.
 pub fn animals_on(screen: Str) -> List<Text> {
-  rows = after(screen, "\n  beat ").lines()
-  rows[1..].filter(row => row.contains("|")).map(row => Text(row.words().list()[0]))
+  animal_names.filter(
+    animal => rings.any(ring => mark_in(after(screen, ring), letter(animal)) is not none)
+  )
 }
 
-// Checks the story of the scramble, and returns the names of those who got a seat.
-pub fn check_round(plays: [Play], story: Str) -> List<Text> {
+// The players under the picture, in the order of their numbers.
+pub fn players_on(screen: Str) -> List<Text> {
+  rows = after(screen, "1 to 3 a beat\n").lines().filter(row => row.starts_with("          "))
+  var names = List<Text>()
+  for pair in rows.join(" ").words().list().chunks(2) {
+    expect number(pair[0]) == names.size + 1
+    names.push(pair[1])
+  }
+
+  names
+}
+
+// Checks that a chart has the beats that its clue leaves open, and this player's steps on each.
+pub fn check_chart(screen: Str, name: Str) {
+  (first, last) = beats_of_tune(screen)
+  clue = after(screen, "Your clue: ").lines()[0]
+  beats =
+    List.filled_by(last - first + 1, at => first + at).filter(beat => reads_as_true(clue, beat))
+  expect chart_row(screen, "pace") == ["slow", "steady", "fast"]
+  expect chart_row(screen, "beat").map(word => number(word)) == beats + beats + beats
+
+  players = players_on(screen)
+  for animal in animals_on(screen) {
+    var cells = List<Text>()
+    for pace in 1..=3 {
+      for beat in beats {
+        own = rank(screen, name, pace, animal, beat)
+        is_nearest =
+          players.all(other => other == name or own < rank(screen, other, 2, animal, beat))
+        cells.push(if own.0 > 7 { "-" } else if is_nearest { "{own.0}*" } else { "{own.0}" })
+      }
+    }
+
+    expect chart_row(screen, animal) == cells
+  }
+}
+
+fn chart_row(screen: Str, label: Str) -> List<Text> {
+  after(screen, "\n  {label} ").lines()[0].replace("|", " ").words().map(word => Text(word))
+}
+
+fn beats_of_tune(screen: Str) -> (Int, Int) {
+  words = after(screen, "to stop on one of beats ").cut('.').0.words().list()
+  (number(words[0]), number(words[2]))
+}
+
+// `ties` is how many times someone missed an animal only because of their number.
+pub data Ruling { still_in: List<Text>, ties: Int }
+
+// Checks the story of the scramble, and who it says is out.
+pub fn check_round(plays: [Play], story: Str) -> Ruling {
   stop = number(after(story, "The music stops on beat ").cut('!').0)
-  var riders = Map<Text, Text>()
+  var riders = Map<Text, Text>(), ties = 0
   for line in story.lines() {
     [name, "rides", "the", animal] = line.trim_suffix(".").words().list() else continue
     expect not riders.has(animal) and not riders.values().has(name)
+    expect plays.any(play => play.name == name)
     riders[animal] = name
   }
 
   for play in plays {
+    (first, last) = beats_of_tune(play.screen)
     clue = after(play.screen, "Your clue: ").lines()[0]
-    expect reads_as_true(clue, stop)
+    expect first <= stop <= last and reads_as_true(clue, stop)
     expect riders.all((animal, name) => name != play.name or play.choices.has(animal))
+    check_tries(play, story, stop)
 
     for animal in play.choices {
-      steps = steps_to(play, animal, stop)
+      own = rank(play.screen, play.name, play.pace, animal, stop)
       if riders.get(animal) == play.name {
-        expect steps <= 7
+        expect own.0 <= 7
         break
       }
 
-      if steps > 7 { continue }
+      if own.0 > 7 { continue }
       rider = plays.first_where(other => riders.get(animal) == other.name)
-      expect rider is some(other) and steps_to(other, animal, stop) <= steps
+        else panic("the {animal} stayed empty, within {play.name}'s reach")
+      rival = rank(rider.screen, rider.name, rider.pace, animal, stop)
+      expect rival < own
+      if rival.0 == own.0 { ties += 1 }
     }
   }
 
-  riders.values()
+  players = players_on(plays[0].screen)
+  if riders.is_empty() {
+    expect story.contains("\nNobody got a seat, so nobody is out.\n") and not story.contains("Out:")
+    return Ruling { still_in: players, ties }
+  }
+
+  out = players.filter(name => not riders.values().has(name))
+  expect after(story, "\nOut: ").lines()[0] == "{out.join(", ")}."
+  Ruling { still_in: riders.values(), ties }
 }
 
-// Works a distance out from the picture of the carousel.
-fn steps_to(play: Play, animal: Str, beat: Int) -> Int {
-  legend = after(play.screen, "1 to 3 a beat\n").words().list()
-  at = legend.find(play.name) else panic("{play.name} isn't in the legend")
-  start = mark_in(after(play.screen, "  path   |"), legend[at - 1]) else panic("not on the path")
-  for depth, ring in ["  outer  |", "  middle |", "  inner  |"] {
-    row = after(play.screen, ring).lines()[0]
-    mark = mark_in(row, animal.first_bytes(1).upper_ascii()) else continue
+// A player's tries are told in the order of their list, each with the right number of steps.
+fn check_tries(play: Play, story: Str, stop: Int) {
+  tries = story.lines().filter(line => line.starts_with("  {play.name} ") and line.contains("("))
+  expect 1 <= tries.size <= play.choices.size
+  for at, line in tries {
+    steps = rank(play.screen, play.name, play.pace, play.choices[at], stop).0
+    expect line.contains(" the {play.choices[at]} ({steps} step")
+    expect line.contains("can't reach") == (steps > 7)
+  }
+}
+
+// Checks what's announced before a round, given the round before it and each voter's last vote.
+pub fn check_changeover(last_screen: Str, screen: Str, votes: [Text]) {
+  var news = screen.cut_text("\n=== Round").0.lines().map(line => Text(line))
+  tune = after(screen, "The organ plays a ").cut(',').0.words().list()[1]
+  count = votes.count(vote => vote == tune)
+  expect votes.all(other => votes.count(vote => vote == other) <= count)
+  if count > 0 {
+    expect news.pop()
+      == "The next tune was chosen with {count} vote{if count > 1 { "s" } else { "" }}."
+  }
+
+  (before, now) = (animals_on(last_screen), animals_on(screen))
+  expect now.all(animal => before.has(animal))
+  gone = before.filter(animal => not now.has(animal))
+  expect news.sorted() == gone.map(animal => "The attendant takes away the {animal}.")
+}
+
+// A player's steps to an animal and then their number, from the picture. The lowest has the right.
+fn rank(screen: Str, name: Str, pace: Int, animal: Str, beat: Int) -> (Int, Int) {
+  place =
+    players_on(screen).find_where(player => player == name) else panic("{name} isn't in the legend")
+  start = mark_in(after(screen, "  path   |"), "{place + 1}") else panic("not on the path")
+  for depth, ring in rings {
+    row = after(screen, ring).cut('\n').0
+    mark = mark_in(row, letter(animal)) else continue
     label = after(row, "| ").words().list()
     speed = number(label[1]) * if label[0] == "<-" { -1 } else { 1 }
-    ahead = (mark + speed * beat - start - play.pace * beat).floor_mod(24)
-    return min(ahead, 24 - ahead) + depth
+    ahead = (mark + speed * beat - start - pace * beat).floor_mod(24)
+    return (min(ahead, 24 - ahead) + depth, place + 1)
   }
 
   panic("the {animal} isn't in the picture")
 }
+
+fn letter(animal: Str) -> Text { animal.first_bytes(1).upper_ascii() }
 
 fn mark_in(row: Str, symbol: Str) -> Int? {
   for mark in 0..24 {
