@@ -35,7 +35,7 @@ pub type Game {
   }
 
 pub fn start(edit dice: Dice, players: [Name]) -> Game {
-  proved require min_players <= players.size <= max_players
+  proved require 4 <= players.size <= 10  // These limits are the spec's.
   proved require players.all_distinct(name => name)
   claim result.still_in == players and result.is_dealt_one_animal_short()
   claim result.players == players and result.round_number == 1 and result.votes.is_empty()
