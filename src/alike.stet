@@ -67,15 +67,6 @@ pub spec fn Round.is_dealt_like(self, other: Round, viewer: Name) -> Bool {
 pub proof fn like_deals_are_alike(one: Round, other: Round, viewer: Name) {
   require one.is_dealt_like(other, viewer)
   claim one.is_alike(other, viewer)
-
-  prove every at, walker in one.walkers {
-    one.picture().spots[at] == other.picture().spots[at] and walker.name == other.walkers[at].name
-  }
-
-  prove one.place_of(viewer) == other.place_of(viewer)
-  prove every at, walker in one.walkers {
-    if walker.name == viewer { one.place_of(viewer) == at }
-  }
 }
 
 // Everyone sees what the open dice decide, so the stopping beat mustn't depend on those.

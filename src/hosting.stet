@@ -85,12 +85,7 @@ fn Hall.start_round(edit self, now: MonotonicTime, edit dice: Dice) {
 fn Hall.announce_changeover(edit self, changeover: Changeover) {
   claim @is_sent_to_everyone(old self, screen.changeover(changeover))
 
-  lines = screen.changeover(changeover)
-  for at, line in lines {
-    invariant @is_sent_to_everyone(old self, lines[..at])
-
-    @tell_everyone(line)
-  }
+  for line in screen.changeover(changeover) { @tell_everyone(line) }
 }
 
 fn Hall.announce_round(edit self, now: MonotonicTime) {

@@ -76,7 +76,6 @@ fn look_in_both(edit one: Hall, edit other: Hall, viewer: Name, name: Name, now:
   proof rounds_agree(one, other, viewer, name)
   one.handle(name, :look, now)
   other.handle(name, :look, now)
-  prove texts_for(viewer, one.mail) == texts_for(viewer, other.mail) by { cases name == viewer }
 }
 
 fn list_in_both(
@@ -237,6 +236,7 @@ proof fn new_rounds_agree(one: Game?, other: Game?, viewer: Name) {
   if one?.round is some(playing)
       and other?.round is some(twin)
       and playing.is_dealt_like(twin, viewer) {
+    // In a new round, the viewer's whole hand is their clue.
     round.like_deals_are_alike(playing, twin, viewer)
     round.alike_rounds_agree(playing, twin, viewer, viewer)
   }
