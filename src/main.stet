@@ -10,6 +10,9 @@ import ./hall { Timing }
 import ./state { Shared }
 import ./talk
 
+// The hall only ever rolls the new dice that `catch_up` gives it.
+claim never uses hall.Hall.advance except [state.State.catch_up]
+
 type Wait = Duration where it > 0s
 
 data Options is cli.Cli {
