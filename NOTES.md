@@ -20,10 +20,12 @@
 3. I never miss a listed animal within reach while it stays empty or goes to someone farther away,
    unless I got one that I preferred.
 4. Every clue about the music is true.
-5. Nobody sees my clue, my list or my pace, or when the music will stop, before it stops.
+5. Nobody sees my clue, my list or my pace, or when the music will stop, before it stops. Neither
+   the picture nor an earlier game says when that will be.
 6. A game starts with four to ten players, and each round starts with one animal too few. If I get
    a seat I stay in, and once I'm out I get a vote on the tune but never a seat.
 7. A player who goes silent, stops reading or disconnects can't hold up the game.
+8. A round has the last round's animals, less those that the attendant is said to take away.
 
 ## Other rules
 - A server has one carousel, and room for 100 guests. Those who aren't playing only watch.

@@ -39,23 +39,49 @@ taken away for each of them, and the last rider wins. The other commands are `lo
 and `quit`.
 
 ## What's proved
-- No animal gets two riders, and no rider gets two animals.
+**Seats.** These are about the result of a round, for the lists and paces that it holds.
+- Nobody is dealt in twice. No animal gets two riders, and no rider gets two animals.
 - A rider's animal is on the carousel, on their list and within their reach.
 - Nobody misses a listed animal within reach while it stays empty or goes to someone farther away,
-  unless they got one that they preferred. The scramble always ends.
+  unless they got one that they preferred. A tie goes to the lower number. The scramble always ends.
+- A distance is the fewest steps, either way round, from where the player is on the stopping beat to
+  where the animal is, plus the steps to get in to its ring.
+
+**Rounds and games.**
 - Every clue that's dealt is true of the beat on which the music stops.
 - A game starts with four to ten players. Each round starts with everyone who is still in, and one
-  animal too few. Whoever gets a seat stays in, and nobody who is out is dealt in again.
+  animal too few. Whoever gets a seat stays in, and nobody who is out is dealt in again. Whoever is
+  left standing is out, unless somebody had a list and nobody got a seat.
+- A round's animals are the last round's, less just those that the attendant is said to take away.
 - Only players who are out have a vote, and no tune has more votes than the one that's played.
+- A game that's under way has a deadline, which no command, arrival or departure puts off. When the
+  hall is told the time, it stops the music just if time is up or everyone has chosen, and ends a
+  break whose time is up.
+
+**Secrets.** src/secrecy.stet proves these of the letters that the hall writes to each guest,
+whether they're playing, out or only watching.
+- Until the music stops, the letters are the same whatever the stopping beat is and whatever the
+  others' clues, lists and paces are. They show only the guest's own hand, and who has a list.
+  That covers the deal, every command and refusal, and guests who come and go.
+- The picture is drawn from one random generator, and the stopping beat from another. Both get new
+  seeds from the system for every deal.
+
+The proofs are about calls that return, so they don't rule out a panic. They say nothing of how long
+a reply takes, and they trust the system's random numbers.
 
 ## What's only tested
-- Working out the distances that those rules use, and putting clues, charts and results into words.
-  A referee that shares no code with the server judges whole games from what the players see.
-- That nobody sees another's clue, list or pace, or the stopping beat, before the music stops.
-- Commands, the line for the next game, the timers, and players who act at once, fall silent, stop
-  reading or disconnect. test/run.stet plays the built server with a full hall.
+- Reading commands, telling the hall who typed them, putting lists into the round, and delivering
+  each letter to the right connection.
+- Putting clues, pictures, charts and results into words, naming the winner, and counting votes.
+  A referee that shares no code with the server judges whole games from what every guest sees,
+  including ties, each cell of each chart, the "Out:" line, votes and the animals taken away.
+- That the draws are fair: the music may stop on any beat, a clue favors none of the beats that it
+  leaves open, and two players get the same clue only by chance.
+- The line for the next game, waking up at a deadline, and players who act at once, fall silent,
+  stop reading or disconnect. test/run.stet plays the built server with a full hall.
 
 ## The code
-The rules are in src/carousel.stet, scramble.stet, clue.stet, round.stet and game.stet. hall.stet
-and hosting.stet run games for whoever is connected, with the words from screen.stet. None of those
-does any input or output, which is left to talk.stet and state.stet.
+The rules are in src/carousel.stet, scramble.stet, clue.stet, round.stet and game.stet, and take
+their chance from dice.stet. hall.stet and hosting.stet run games for whoever is connected, with the
+words from screen.stet. None of those does any input or output, which is left to talk.stet and
+state.stet. alike.stet and secrecy.stet hold only proofs.
