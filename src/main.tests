@@ -155,6 +155,26 @@ test "a player who stops reading holds up nobody, and is cut off" with scenarios
   })
 }
 
+// Comes in, gets in line and leaves, many times over and as fast as the server allows.
+fn come_and_go(times: Size) {
+  for _ in 0..times {
+    _ = write_bytes("pest", "pestpestpest\nready\nquit\n", 0s)
+    close("pest")
+  }
+}
+
+test "someone who keeps coming and going can't bury a player's clue or put them out"
+    with scenarios {
+  with_server(() => {
+    _ = start_game(four)
+    come_and_go(2000)
+    for name in four {
+      expect send(name, "who\n")
+        == "Here: ann (playing), bob (playing), cy (playing), dee (playing).\n"
+    }
+  })
+}
+
 test "a silent client is dropped after a minute, or after an hour if it has a name" with scenarios {
   with_server(() => {
     join("ann")
