@@ -40,8 +40,16 @@ pub spec fn Hall.keeps_time_with(self, earlier: Hall) -> Bool {
     and (@game?.round is none) == (earlier.game?.round is none)
 }
 
+// Whatever someone who isn't in the game does, those who are in it are sent nothing.
+spec fn Hall.spares_players(self, earlier: Hall, actor: Name) -> Bool {
+  if earlier.game is some(current) and not current.still_in.has(actor) {
+    every player in current.still_in { texts_for(player, @mail) == texts_for(player, earlier.mail) }
+  }
+}
+
 pub fn Hall.join(edit self, name: Name) fails JoinRefusal {
   claim @keeps_time_with(old self)
+  claim @spares_players(old self, name)
 
   if @guests.has(name) { fail JoinRefusal.name_taken }
   if @guests.size >= max_guests { fail JoinRefusal.hall_full }
@@ -54,6 +62,7 @@ pub fn Hall.join(edit self, name: Name) fails JoinRefusal {
 
 pub fn Hall.leave(edit self, name: Name) {
   claim @keeps_time_with(old self)
+  claim @spares_players(old self, name)
 
   @guests.retain(guest => guest != name)
   @line.retain(guest => guest != name)
@@ -63,6 +72,7 @@ pub fn Hall.leave(edit self, name: Name) {
 
 pub fn Hall.handle(edit self, name: Name, request: Request, now: MonotonicTime) {
   claim @keeps_time_with(old self)
+  claim @spares_players(old self, name)
 
   match request {
     :who => @who(name)
