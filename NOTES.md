@@ -26,6 +26,7 @@
    a seat I stay in, and once I'm out I get a vote on the tune but never a seat.
 7. A player who goes silent, stops reading or disconnects can't hold up the game.
 8. A round has the last round's animals, less those that the attendant is said to take away.
+9. While I'm in a game, nothing that's done by someone who isn't in it sends me a message.
 
 ## Other rules
 - A server has one carousel, and room for 100 guests. Those who aren't playing only watch.

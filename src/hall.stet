@@ -53,7 +53,7 @@ pub fn Hall.join(edit self, name: Name) fails JoinRefusal {
 
   if @guests.has(name) { fail JoinRefusal.name_taken }
   if @guests.size >= max_guests { fail JoinRefusal.hall_full }
-  @tell_everyone("{name} arrives.")
+  @tell_news_of(name, "{name} arrives.")
   @guests.push(name)
   @tell(name, "Hello, {name}. Type `help` for the rules, or `ready` to play the next game.")
   @who(name)
@@ -66,8 +66,8 @@ pub fn Hall.leave(edit self, name: Name) {
 
   @guests.retain(guest => guest != name)
   @line.retain(guest => guest != name)
+  @tell_news_of(name, "{name} leaves.")
   if edit @game is some(current) { current.withdraw(name) }
-  @tell_everyone("{name} leaves.")
 }
 
 pub fn Hall.handle(edit self, name: Name, request: Request, now: MonotonicTime) {
@@ -109,14 +109,16 @@ fn Hall.look(edit self, name: Name, now: MonotonicTime) {
   })
 }
 
-fn Hall.ready(edit self, name: Name) {
-  if @game is some(current) and current.still_in.has(name) {
-    return @tell(name, "! You're still in this game.")
-  }
+fn Hall.is_playing(self, name: Name) -> Bool {
+  @game is some(current) and current.still_in.has(name)
+}
 
+fn Hall.ready(edit self, name: Name) {
+  if @is_playing(name) { return @tell(name, "! You're still in this game.") }
   if @line.has(name) { return @tell(name, "! You're already in line.") }
   @line.push(name)
-  @tell_everyone("{name} is ready for the next game ({@line.size} in line, {min_players} needed).")
+  news = "{name} is ready for the next game ({@line.size} in line, {min_players} needed)."
+  @tell_news_of(name, news)
 }
 
 fn Hall.choose(edit self, name: Name, choices: [Animal], pace: Pace) {
@@ -164,6 +166,23 @@ fn Hall.tell_everyone(edit self, text: Str) {
   claim @is_sent_to_everyone(old self, [Text(text)])
 
   for guest in copy @guests { @tell(guest, text) }
+}
+
+// Those who are in a game only hear of each other, so that nobody else can scroll their clues away.
+fn Hall.tell_news_of(edit self, subject: Name, text: Str) {
+  claim identical(self, Hall { ..old self, mail: @mail })
+  claim every guest: Name {
+    texts_for(guest, @mail)
+      == if @guests.has(guest) and (@is_playing(subject) or not @is_playing(guest)) {
+        texts_for(guest, old @mail) + [Text(text)]
+      } else {
+        texts_for(guest, old @mail)
+      }
+  }
+
+  for guest in copy @guests {
+    if @is_playing(subject) or not @is_playing(guest) { @tell(guest, text) }
+  }
 }
 
 // What this mail says to one guest.

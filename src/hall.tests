@@ -86,6 +86,23 @@ test "players who are out are asked for the next tune, and nobody else is" {
     .contains("1 vote.\n\n=== Round 2 ===\nThe organ plays a contrary tango")
 }
 
+test "players hear when one of them leaves, and only the other guests hear of anyone else" {
+  var fair = fair_with(1, guests: 11, ready: 10)
+  fair.heard = Map()
+  fair.hall.join("eve")
+  fair.ask("eve", :ready)
+  fair.hall.leave("eve")
+  fair.hall.leave(guest(0))
+  fair.catch_up()
+  expect fair.read(guest(1)) == "guest0 leaves.\n"
+  expect fair.read(guest(10)) == """
+    eve arrives.
+    eve is ready for the next game (1 in line, 4 needed).
+    eve leaves.
+    guest0 leaves.\n
+    """
+}
+
 test "look says what the hall is waiting for, and for how long" {
   var fair = fair_with(1, guests: 11, ready: 3)
   expect fair.look(guest(0)) == "A game needs 4 players who have typed `ready`, and has 3 so far.\n"
