@@ -175,6 +175,16 @@ test "someone who keeps coming and going can't bury a player's clue or put them 
   })
 }
 
+test "someone who keeps coming and going can't cost a slow reader their place in line"
+    with scenarios {
+  with_server(() => {
+    join("ann")
+    _ = send("ann", "ready\n")
+    come_and_go(2000)
+    expect send("ann", "who\n").lines().last() == "Here: ann (ready)."
+  })
+}
+
 test "a silent client is dropped after a minute, or after an hour if it has a name" with scenarios {
   with_server(() => {
     join("ann")
