@@ -143,6 +143,23 @@ test "until the music stops, others hear the same whatever a player lists" (seed
   }
 }
 
+// Visits are rationed, so this limits how much one address can have the others sent.
+test "a visit sends another guest five lines at most, however much the visitor types" (
+  requests: List<Request>,
+) {
+  var fair = fair_with(1, guests: 11, ready: each(0, 3, 4, 10))
+  fair.catch_up()
+  fair.heard = Map()
+  fair.hall.join("eve")
+  for _ in 0..6 {
+    for request in requests { fair.ask("eve", request) }
+  }
+
+  fair.hall.leave("eve")
+  fair.catch_up()
+  for number in 0..11 { expect fair.read(guest(number)).lines().size <= 5 }
+}
+
 type GuestNumber = Int where 0 <= it < 12
 type Seconds = Int where 0 <= it <= 60
 type Event = come_or_go(GuestNumber) | ask(GuestNumber, Request) | all_choose | wait(Seconds)

@@ -13,6 +13,9 @@ import ./talk
 // The hall only ever rolls the new dice that `catch_up` gives it.
 claim never uses hall.Hall.advance except [state.State.catch_up]
 
+// The only way into the hall is the one that counts visits.
+claim never uses hall.Hall.join except [talk.ask_name]
+
 type Wait = Duration where it > 0s
 
 data Options is cli.Cli {

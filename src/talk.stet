@@ -2,12 +2,18 @@
 import net
 import tasks
 import server/listener
+import server/rate
 import ./command { Name, max_name_size }
+import ./hall { max_guests }
 import ./screen
 import ./state { Guest }
 
 const max_line_size = 256
 const guest_idle_timeout = 1h  // This is long enough to watch a whole game in silence.
+
+// Other guests hear of each visit, so an address may only make so many. A whole hall can still come
+// in from one at once, with room for as many names again that turn out to be taken.
+const visits = rate.Rate { name: "visits", n: 1, per: 1s, burst: 2 * max_guests }
 
 pub const options: listener.Options = listener.Options {
   shutdown_timeout: 4s,
@@ -39,6 +45,9 @@ pub fn handle_connection(edit connection: listener.Connection) {
 
 // Returns none if there's no room for another guest.
 fn ask_name(edit connection: listener.Connection) -> Guest? {
+  // Nobody comes in without using up one of their address's visits.
+  claim before state.join(_) { last rate.spend(visits, _, 1) returned true }
+
   connection.send("Welcome to Carousel Musical Chairs! What's your name?\n")
   loop {
     connection.mark_idle()  // A shutdown doesn't wait for a connection that is between requests.
