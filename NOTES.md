@@ -32,6 +32,7 @@
 - A server has one carousel, and room for 100 guests. Those who aren't playing only watch.
 - A name is 1 to 12 ASCII letters and digits, a letter first, and is shown in lower case. There are
   no passwords, and a name is free again once its connection ends.
+- One address can give 200 names at once, and then one a second. After that it's told to wait.
 - A game starts at once when at least four are ready and nobody else is here, or when ten are ready.
   Otherwise it starts after the gathering time, if four are still ready.
 - Anyone who isn't still in a game can get in line for the next. The first ten in line play.

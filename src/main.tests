@@ -185,6 +185,25 @@ test "someone who keeps coming and going can't cost a slow reader their place in
   })
 }
 
+test "a whole hall can come in at once from one address, even if each first tries a taken name"
+    with scenarios {
+  with_server(() => {
+    join("ann")
+    replies = tasks.map_index(99, number => send("guest{number}", "ann\nguest{number}\n"))
+    expect replies.all(reply => reply.contains("Hello, guest"))
+  })
+}
+
+test "an address that has used up its visits gets another in a second" with scenarios {
+  with_server(() => {
+    come_and_go(300)
+    expect send("ann", "ann\n")
+      == "{welcome}! Too many have come in from your address. Try again in a moment.\n"
+    wait(1s)
+    join("ann")
+  })
+}
+
 test "a silent client is dropped after a minute, or after an hour if it has a name" with scenarios {
   with_server(() => {
     join("ann")

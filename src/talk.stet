@@ -56,6 +56,11 @@ fn ask_name(edit connection: listener.Connection) -> Guest? {
       continue
     }
 
+    if not rate.spend(visits, "{connection.source()}", 1) {
+      connection.send("! Too many have come in from your address. Try again in a moment.\n")
+      continue
+    }
+
     return state.join(name) catch refusal {
       match refusal {
         :name_taken => {
