@@ -1,3 +1,5 @@
+import ./command { Request }
+
 test "a guest who falls far behind is cut off, and the others still get their mail"
     with Shared = new(Timing { gathering: 30s, choosing: 60s, pause: 15s }) {
   ann = join("ann")
@@ -11,4 +13,26 @@ test "a guest who falls far behind is cut off, and the others still get their ma
   expect outbox.is_last and outbox.text.ends_with("\nYou fell too far behind.\n")
   expect outbox.text.size < max_outbox_size + 100
   expect not has_mail("visitor")
+}
+
+// Starts a game. Nothing keeps time in these tests, as when the server is too busy to wake up.
+fn start_game() -> List<Guest> {
+  var guests = List<Guest>()
+  for name in ["ann", "bob", "cy", "dee"] { guests.push(join(name)) }
+  for guest in guests {
+    change_hall((hall, now) => hall.handle(guest.name, :ready, now))
+  }
+
+  guests
+}
+
+test "a command that comes after the deadline finds that the music has stopped"
+    with Shared = new(Timing { gathering: 30s, choosing: 60s, pause: 15s }) {
+  guests = start_game()
+  _ = take_outbox("ann")
+  _ = tasks.sleep(62s)
+  request = each(Request.look, Request.try_for([:bear], :steady))
+  change_hall((hall, now) => hall.handle(guests[0].name, request, now))
+  heard = take_outbox(guests[0].name).text
+  expect heard.starts_with("\n*** The music stops") and heard.contains("ann just keeps walking.")
 }
