@@ -13,6 +13,11 @@ import ./talk
 // The hall only ever rolls the new dice that `catch_up` gives it.
 claim never uses hall.Hall.advance except [state.State.catch_up]
 
+// The hall has done all that's due by the time it deals with a request.
+claim before hall.Hall.handle(_, _, _, now) {
+  any hall.Hall.advance(_, time, _) returned _ { time == now }
+}
+
 // The only way into the hall is the one that counts visits.
 claim never uses hall.Hall.join except [talk.ask_name]
 
