@@ -1,7 +1,7 @@
 // What the hall does by itself: it starts games, and starts and stops the music.
 part of hall
 
-// Does whatever is due. Call it after every change, and at the deadline.
+// Does whatever is due. Call it before and after every change, and at the deadline.
 pub fn Hall.advance(edit self, now: MonotonicTime, edit dice: Dice) {
   // The music stops as soon as time is up or everyone has chosen, and no sooner.
   claim (Hall.stop_music called) == (old self).is_time_to_stop(now)

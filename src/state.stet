@@ -26,11 +26,15 @@ pub fn new(timing: Timing) -> SharedState<State> {
 // Changes the hall, does what that makes due and delivers the mail, all as one step. If `change`
 // fails, nothing happens.
 pub fn change_hall<E>(change: pure fn(edit Hall, MonotonicTime) fails E) fails E {
-  shared_state.change(Shared, (state, tx) => {
-    now = Clock.monotonic()
-    change(edit state.hall, now)
-    state.catch_up(edit tx, now)
-  })
+  shared_state.change(Shared, (state, tx) => state.apply(edit tx, change))
+}
+
+fn State.apply<E>(edit self, edit tx: Tx, change: pure fn(edit Hall, MonotonicTime) fails E)
+    fails E {
+  now = Clock.monotonic()
+  @catch_up(edit tx, now)  // A deadline may have passed before `keep_time` could wake.
+  change(edit @hall, now)
+  @catch_up(edit tx, now)
 }
 
 // Advances the hall at each of its deadlines, until it's canceled.
@@ -96,8 +100,7 @@ pub fn join(name: Name) -> Guest {
 
 fn leave(name: Name) {
   shared_state.change(Shared, (state, tx) => {
-    state.hall.leave(name)
-    state.catch_up(edit tx, Clock.monotonic())
+    state.apply(edit tx, (hall, _) => hall.leave(name))
     state.outboxes.remove(name)
   })
 }

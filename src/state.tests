@@ -36,3 +36,11 @@ test "a command that comes after the deadline finds that the music has stopped"
   heard = take_outbox(guests[0].name).text
   expect heard.starts_with("\n*** The music stops") and heard.contains("ann just keeps walking.")
 }
+
+test "players who leave after the deadline don't hand the game to the last one"
+    with Shared = new(Timing { gathering: 30s, choosing: 60s, pause: 15s }) {
+  var guests = start_game()
+  _ = tasks.sleep(62s)
+  guests.truncate(1)
+  expect take_outbox(guests[0].name).text.contains("Nobody wins this game.")
+}
