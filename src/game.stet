@@ -29,6 +29,9 @@ pub type Game {
   }
   claim every voter, _ in @votes { @is_out(voter) }
 
+  // A vote stands until the next round starts, unless the voter changes it or leaves.
+  claim every method except [start_round, vote, withdraw] { identical(@votes, old @votes) }
+
   // Nobody ever gets back in.
   claim every method {
     every name in @still_in { (old @still_in).has(name) }
@@ -123,10 +126,17 @@ pub fn Game.stop_music(edit self) -> Ending {
   ending
 }
 
+spec fn Game.keeps_other_votes(self, earlier: Game, name: Name) -> Bool {
+  every other: Name {
+    if other != name { @votes.get(other) == earlier.votes.get(other) }
+  }
+}
+
 // Returns false if the voter isn't out. A later vote replaces an earlier one.
 pub fn Game.vote(edit self, name: Name, tune: Tune) -> Bool {
   claim result == @is_out(name)
   claim if result { @votes.get(name) == tune }
+  claim @keeps_other_votes(old self, name)
 
   if not @is_out(name) { return false }
   @votes[name] = tune
@@ -200,6 +210,8 @@ pub fn Game.withdraw(edit self, name: Name) {
   claim every other: Name {
     @still_in.has(other) == (other != name and (old @still_in).has(other))
   }
+
+  claim @keeps_other_votes(old self, name)
 
   @players.retain(player => player != name)
   @still_in.retain(player => player != name)

@@ -29,6 +29,9 @@ pub type Round {
   claim every walker in @walkers { walker.hand.clue.allows(@stop) }
   claim @carousel.tune.first_beat <= @stop <= @carousel.tune.last_beat()
 
+  // The stopping beat and the carousel stay as they were dealt.
+  claim every method { @stop == old @stop and @carousel == old @carousel }
+
   // Nobody can list an animal that has been taken away.
   claim every walker in @walkers {
     every animal in walker.hand.choices { @animals.has(animal) }
@@ -129,6 +132,13 @@ pub fn Round.choose(edit self, name: Name, choices: [Animal], pace: Pace = :stea
     if other != name { @hand_of(other) == (old self).hand_of(other) }
   }
 
+  // Everyone keeps their number, their mark and their clue.
+  claim @walkers.size == (old @walkers).size and every place, earlier in old @walkers {
+    @walkers[place].name == earlier.name
+      and @walkers[place].start == earlier.start
+      and @walkers[place].hand.clue == earlier.hand.clue
+  }
+
   place = @place_of(name) else fail ListRefusal.not_walking
   if flaw_in(choices, @animals, @max_choices()) is some(refusal) { fail refusal }
   @walkers[place].hand.choices = choices
@@ -145,7 +155,12 @@ fn flaw_in(choices: [Animal], animals: [Animal], limit: Size) -> ListRefusal? {
   if choices.size > limit { :too_many(limit) } else { none }
 }
 
-pub fn Round.withdraw(edit self, name: Name) { @walkers.retain(walker => walker.name != name) }
+pub fn Round.withdraw(edit self, name: Name) {
+  // The others keep their marks, their hands and their order, which settles ties.
+  claim @walkers == (old @walkers).filter(walker => walker.name != name)
+
+  @walkers.retain(walker => walker.name != name)
+}
 
 // All that comes out when the music stops. Its lists are in the order of the round's walkers.
 pub data Ending {
