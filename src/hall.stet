@@ -47,9 +47,20 @@ spec fn Hall.spares_players(self, earlier: Hall, actor: Name) -> Bool {
   }
 }
 
+// Everyone but the actor keeps their place in line, their place in the game and their hand.
+spec fn Hall.leaves_others_alone(self, earlier: Hall, actor: Name) -> Bool {
+  @line.filter(name => name != actor) == earlier.line.filter(name => name != actor)
+    and every other: Name {
+      if other != actor {
+        @game?.still_in.has(other) == earlier.game?.still_in.has(other)
+          and @game?.round?.hand_of(other) == earlier.game?.round?.hand_of(other)
+      }
+    }
+}
+
 pub fn Hall.join(edit self, name: Name) fails JoinRefusal {
   claim @keeps_time_with(old self)
-  claim @spares_players(old self, name)
+  claim @spares_players(old self, name) and @leaves_others_alone(old self, name)
 
   if @guests.has(name) { fail JoinRefusal.name_taken }
   if @guests.size >= max_guests { fail JoinRefusal.hall_full }
@@ -62,7 +73,7 @@ pub fn Hall.join(edit self, name: Name) fails JoinRefusal {
 
 pub fn Hall.leave(edit self, name: Name) {
   claim @keeps_time_with(old self)
-  claim @spares_players(old self, name)
+  claim @spares_players(old self, name) and @leaves_others_alone(old self, name)
 
   @guests.retain(guest => guest != name)
   @line.retain(guest => guest != name)
@@ -72,7 +83,19 @@ pub fn Hall.leave(edit self, name: Name) {
 
 pub fn Hall.handle(edit self, name: Name, request: Request, now: MonotonicTime) {
   claim @keeps_time_with(old self)
-  claim @spares_players(old self, name)
+  claim @spares_players(old self, name) and @leaves_others_alone(old self, name)
+
+  // Anyone who isn't in a game can get in line, at the back.
+  claim if request is :ready and not @is_playing(name) and not (old @line).has(name) {
+    @line == old @line + [name]
+  }
+
+  // A player's latest good list is the one that the round holds.
+  claim if request is :try_for(choices, pace)
+      and (old @game)?.round is some(playing)
+      and playing.accepts(name, choices) {
+    @game?.round?.hand_of(name) is some(hand) and hand.choices == choices and hand.pace == pace
+  }
 
   match request {
     :who => @who(name)

@@ -113,16 +113,17 @@ pub fn Round.has_chosen(self, name: Name) -> Bool {
 
 pub type ListRefusal = not_walking | too_many(limit: Size) | not_here(Animal) | repeated(Animal)
 
+// Whether this is a good list, from someone who is in the round.
+pub spec fn Round.accepts(self, name: Name, choices: [Animal]) -> Bool {
+  @place_of(name) is not none
+    and choices.size <= @max_choices()
+    and every rank, animal in choices { @animals.has(animal) and not choices[..rank].has(animal) }
+}
+
 // Replaces a player's list and pace.
 pub fn Round.choose(edit self, name: Name, choices: [Animal], pace: Pace = :steady)
     fails ListRefusal {
-  claim succeeds
-    == ((old self).place_of(name) is not none
-      and choices.size <= @max_choices()
-      and every rank, animal in choices {
-        @animals.has(animal) and not choices[..rank].has(animal)
-      })
-
+  claim succeeds == (old self).accepts(name, choices)
   claim if fails { identical(self, old self) }
   claim if succeeds {
     @hand_of(name) is some(hand) and hand.choices == choices and hand.pace == pace
