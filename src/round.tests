@@ -1,3 +1,4 @@
+import random
 import ./screen
 
 const four: List<Name> = ["ann", "bob", "cy", "dee"]
@@ -32,6 +33,15 @@ test "whatever the picture shows, the music may stop on any beat" {
 
   expect stops.size == 3 * 24 + 4 * 4
   for _, beats in stops { expect beats == Set.of(Tune.waltz.beats()) }
+}
+
+test "the clues owe nothing to the dice that draw the picture" (secret: Int, one: Int, other: Int) {
+  clues = [one, other].map(open => {
+    var dice = Dice { open: random.new(open), secret: random.new(secret) }
+    deal(edit dice, :waltz, four, [:bear]).walkers.map(walker => walker.hand.clue)
+  })
+
+  expect clues[0] == clues[1]
 }
 
 // Eight clues are true of each beat, so two that are drawn separately match one time in eight.
