@@ -13,6 +13,12 @@
 - **Who wins a tie in distance?** The player with the lower number. Numbers are drawn each round.
 - **What if nobody gets a seat?** Nobody is out, and the round is played again with the same
   animals. If nobody even listed an animal, the game is called off.
+- **Should there be a limit on such replays?** There is none, though a replay takes no animal away.
+  So players who all miss on purpose, or one person with several connections, can keep the only
+  carousel for ever. The alternative is to call a game off after a few replays in a row, which would
+  now and then end an honest one.
+- **May one address hold every place?** It may, since a party can share one. So one person can take
+  all 100 places in the hall, or all ten in a game. The alternative is a cap for each address.
 
 ## Rules that must always hold
 1. No animal carries two riders, and no rider gets two animals.
@@ -26,7 +32,8 @@
    a seat I stay in, and once I'm out I get a vote on the tune but never a seat.
 7. A player who goes silent, stops reading or disconnects can't hold up the game.
 8. A round has the last round's animals, less those that the attendant is said to take away.
-9. While I'm in a game, nothing that's done by someone who isn't in it sends me a message.
+9. While I'm still in a game, nothing that anyone outside it does sends me a message.
+10. No other guest can change my list or my vote, or get ahead of me in line.
 
 ## Other rules
 - A server has one carousel, and room for 100 guests. Those who aren't playing only watch.
@@ -35,6 +42,8 @@
 - One address can give 200 names at once, and then one a second. After that it's told to wait.
 - A game starts at once when at least four are ready and nobody else is here, or when ten are ready.
   Otherwise it starts after the gathering time, if four are still ready.
+- Guests hear who arrives, gets in line and leaves. Those who are still in a game only hear when one
+  of them leaves, and can ask with `who`.
 - Anyone who isn't still in a game can get in line for the next. The first ten in line play.
 - The first tune is the waltz. Players who are out can vote at any time, and votes are cleared as a
   round starts. Chance settles a tied vote, and picks the animals to take away.

@@ -53,10 +53,19 @@ and `quit`.
   animal too few. Whoever gets a seat stays in, and nobody who is out is dealt in again. Whoever is
   left standing is out, unless somebody had a list and nobody got a seat.
 - A round's animals are the last round's, less just those that the attendant is said to take away.
-- Only players who are out have a vote, and no tune has more votes than the one that's played.
+- Only players who are out have a vote, and no tune has more votes than the one that's played. A vote
+  stands until the next round starts, unless the voter changes it or leaves.
+- A round holds each player's latest good list and pace. Nobody's list or departure changes the
+  stopping beat, or another player's clue, list, pace, mark or order in a tie.
+- Anyone who isn't still in a game can join the back of the line. No command, arrival or departure
+  itself takes anyone else out of the line or the game.
 - A game that's under way has a deadline, which no command, arrival or departure puts off. When the
   hall is told the time, it stops the music just if time is up or everyone has chosen, and ends a
-  break whose time is up.
+  break whose time is up. It's told the time before it deals with any command.
+
+**Floods.**
+- No command, arrival or departure of someone who isn't still in a game writes to anyone who is.
+- Nobody enters the hall unless the limit on visits has allowed it.
 
 **Secrets.** src/secrecy.stet proves these of the letters that the hall writes to each guest,
 whether they're playing, out or only watching.
@@ -70,14 +79,17 @@ The proofs are about calls that return, so they don't rule out a panic. They say
 a reply takes, and they trust the system's random numbers.
 
 ## What's only tested
-- Reading commands, telling the hall who typed them, putting lists into the round, and delivering
+- Reading commands, telling the hall who typed them, passing votes on to the game, and delivering
   each letter to the right connection.
+- That a visit sends the other guests only a few lines, and that a full hall can still come in at
+  once. That each address has an allowance of its own was only tried by hand.
 - Putting clues, pictures, charts and results into words, naming the winner, and counting votes.
   A referee that shares no code with the server judges whole games from what every guest sees,
   including ties, each cell of each chart, the "Out:" line, votes and the animals taken away.
 - That the draws are fair: the music may stop on any beat, a clue favors none of the beats that it
-  leaves open, and two players get the same clue only by chance.
-- The line for the next game, waking up at a deadline, and players who act at once, fall silent,
+  leaves open, the clues owe nothing to the picture's generator, and two players get the same clue
+  only by chance.
+- Starting a game from the line, waking up at a deadline, and players who act at once, fall silent,
   stop reading or disconnect. test/run.stet plays the built server with a full hall.
 
 ## The code
