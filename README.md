@@ -53,10 +53,10 @@ and `quit`.
   animal too few. Whoever gets a seat stays in, and nobody who is out is dealt in again. Whoever is
   left standing is out, unless somebody had a list and nobody got a seat.
 - A round's animals are the last round's, less just those that the attendant is said to take away.
-- Only players who are out have a vote, and no tune has more votes than the one that's played. A vote
-  stands until the next round starts, unless the voter changes it or leaves.
-- A round holds each player's latest good list and pace. Nobody's list or departure changes the
-  stopping beat, or another player's clue, list, pace, mark or order in a tie.
+- Only players who are out have a vote, and no tune has more votes than the one that's played.
+  A vote stands until the next round starts, unless the voter changes it or leaves.
+- A good list and pace go into the round, in place of that player's last. Nobody's list or departure
+  changes the stopping beat, or another player's clue, list, pace, mark or order in a tie.
 - Anyone who isn't still in a game can join the back of the line. No command, arrival or departure
   itself takes anyone else out of the line or the game.
 - A game that's under way has a deadline, which no command, arrival or departure puts off. When the
