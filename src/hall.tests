@@ -160,6 +160,130 @@ test "a visit sends another guest five lines at most, however much the visitor t
   for number in 0..11 { expect fair.read(guest(number)).lines().size <= 5 }
 }
 
+const four: List<Name> = ["ann", "bob", "cy", "dee"]
+const replay = "Nobody got a seat, so nobody is out.\n"
+const warning = "If nobody gets a seat next round, the game is called off.\n"
+const next_round = "The next round starts in 15 seconds.\n"
+const called_off = "Nobody got a seat for 4 rounds running, so the game is called off.\n"
+const no_winner = "Nobody wins this game. Type `ready` to play the next one.\n"
+
+fn Fair.line_up(edit self, names: [Name]) {
+  for name in names {
+    @hall.join(name)
+    @ask(name, :ready)
+  }
+}
+
+// A game of four has just started, and wes only watches.
+fn fair_with_four() -> Fair {
+  var fair = Fair(1)
+  fair.hall.join("wes")
+  fair.line_up(four)
+  fair.wait(30s)
+  fair
+}
+
+// Finds a list that would get this player just that seat, or none, by trying each on a copy.
+fn Fair.foresee(self, name: Name, seat: Animal?) -> Request? {
+  var trial = copy (try @game().round)
+  place = try trial.place_of(name)
+  for animal in copy trial.animals {
+    for pace in Pace.all {
+      trial.choose(name, [animal], pace) catch _ { panic("refused") }
+      ending = trial.stop_music()
+      is_in_reach = ending.claimants[place].distance(animal) <= carousel.reach
+      if seat == if is_in_reach { some(animal) } else { none } { return :try_for([animal], pace) }
+    }
+  }
+
+  none
+}
+
+// Everyone who is still in lists only an animal that's out of reach. Each guest then has to hear
+// the usual story, followed by just these lines. A break is waited out first.
+fn Fair.all_miss(edit self, ending: Str) {
+  if @game().round is none { @wait(15s) }
+  players = copy @game().still_in
+  @heard = Map()
+  for name in players {
+    @ask(name, @foresee(name, none) else panic("{name} can't miss"))
+  }
+
+  for name in copy @hall.guests {
+    heard = @read(name).replace("{screen.ballot()}\n", "")
+    expect heard.count("*** The music stops") == 1 and heard.count("can't reach") == players.size
+    expect heard.ends_with(" steps).\n{ending}")
+  }
+}
+
+fn Fair.miss_three_rounds(edit self) {
+  for _ in 0..2 { @all_miss("{replay}{next_round}") }
+  @all_miss("{replay}{warning}{next_round}")
+}
+
+test "the third seatless round in a row brings a warning, and the fourth calls the game off" {
+  var fair = fair_with_four()
+  fair.miss_three_rounds()
+  fair.all_miss("{called_off}{no_winner}")
+  fair.wait(1h)
+  expect fair.hall.game is none and fair.heard.is_empty()
+}
+
+test "a round in which somebody gets a seat sets the count of seatless rounds back" {
+  var fair = fair_with_four()
+  fair.miss_three_rounds()
+  fair.wait(15s)
+  for place, name in four {
+    fair.ask(name, fair.foresee(name, Animal.all[..3].get(place)) else panic("no such list"))
+  }
+
+  expect fair.read("wes").ends_with("\nOut: dee.\n{next_round}")
+  fair.miss_three_rounds()
+  expect fair.game().round_number == 7
+  fair.all_miss("{called_off}{no_winner}")
+}
+
+test "leaving doesn't set the count of seatless rounds back" {
+  var fair = fair_with_four()
+  fair.all_miss("{replay}{next_round}")
+  fair.all_miss("{replay}{next_round}")
+  fair.hall.leave("dee")
+  fair.all_miss("{replay}{warning}{next_round}")
+  fair.all_miss("{called_off}{no_winner}")
+}
+
+test "a round with no lists puts everyone out, even after the warning" {
+  var fair = fair_with_four()
+  fair.miss_three_rounds()
+  fair.wait(15s)
+  names = fair.game().round?.walkers.map(walker => walker.name) else []
+  expect names.sorted() == four
+  fair.wait(60s)
+  expect fair.read("wes").ends_with(" just keeps walking.\nOut: {names.join(", ")}.\n{no_winner}")
+}
+
+test "someone who is left alone wins, even after the warning" {
+  var fair = fair_with_four()
+  fair.miss_three_rounds()
+  fair.wait(each(0s, 15s))
+  for name in four[1..] { fair.hall.leave(name) }
+  fair.catch_up()
+  expect fair.read("wes").contains("dee leaves.\nann wins the game!")
+}
+
+test "those in line play once a game is called off, and their count starts from nothing" {
+  var fair = fair_with_four()
+  fair.line_up(["eve", "fay", "gus", "hal"])
+  fair.miss_three_rounds()
+  fair.all_miss("{called_off}{no_winner}The game starts in 30 seconds. Type `ready` to be in it.\n")
+
+  fair.wait(29s)
+  expect fair.hall.game is none
+  fair.wait(1s)
+  expect fair.game().players == ["eve", "fay", "gus", "hal"]
+  fair.miss_three_rounds()
+}
+
 type GuestNumber = Int where 0 <= it < 12
 type Seconds = Int where 0 <= it <= 60
 type Event = come_or_go(GuestNumber) | ask(GuestNumber, Request) | all_choose | wait(Seconds)
