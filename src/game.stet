@@ -15,6 +15,7 @@ pub type Game {
   pub readonly round_number: Int = 1,
   pub readonly round: Round?,  // none during a break
   votes: Map<Name, Tune> = Map(),
+  starters: ProofOnly<Size>,  // how many players it began with
 }
   claim @still_in.size <= @animals.size + 1
   claim @still_in.all_distinct(name => name) and @animals.all_distinct(animal => animal)
@@ -37,11 +38,21 @@ pub type Game {
     every name in @still_in { (old @still_in).has(name) }
   }
 
+  // Whatever its players do, a game of N players is over within 4 × (N − 1) rounds.
+  claim @round_number <= 4 * (@starters - 1)
+  claim every method { @starters == old @starters }
+
+  // Every round is counted, since only `start_round` can begin another.
+  claim every method except [start_round] {
+    @round_number == old @round_number and (@round is none or (old @round) is not none)
+  }
+
 pub fn start(edit dice: Dice, players: [Name]) -> Game {
   proved require 4 <= players.size <= 10  // These limits are the spec's.
   proved require players.all_distinct(name => name)
   claim result.still_in == players and result.is_dealt_one_animal_short()
   claim result.players == players and result.round_number == 1 and result.votes.is_empty()
+  claim result.starters == players.size
 
   // All that's public comes from the open dice.
   claim result.animals == Animal.all.first_items(players.size - 1)
@@ -51,7 +62,13 @@ pub fn start(edit dice: Dice, players: [Name]) -> Game {
 
   animals = Animal.all.first_items(players.size - 1)
   first_round = round.deal(edit dice, :waltz, players, animals)
-  Game { players, still_in: players, animals, round: first_round }
+  Game {
+    players,
+    still_in: players,
+    animals,
+    round: first_round,
+    starters: proof_only(players.size),
+  }
 }
 
 pub spec fn Game.is_dealt_one_animal_short(self) -> Bool {
@@ -67,6 +84,7 @@ pub spec fn Game.is_alike(self, other: Game, viewer: Name) -> Bool {
     and @still_in == other.still_in
     and @animals == other.animals
     and @round_number == other.round_number
+    and @starters == other.starters
     and identical(@votes, other.votes)
     and match @round {
       some(playing) => other.round is some(twin) and playing.is_alike(twin, viewer)
@@ -79,6 +97,7 @@ pub spec fn Game.is_dealt_like(self, other: Game, viewer: Name) -> Bool {
   @players == other.players
     and @still_in == other.still_in
     and @round_number == other.round_number
+    and @starters == other.starters
     and identical(@votes, other.votes)
     and @round is some(playing)
     and other.round is some(twin)
