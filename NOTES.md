@@ -11,12 +11,6 @@
   spec doesn't ask for that, but nearly every game ends with two players and one animal, and
   without it they'd have nothing to decide.
 - **Who wins a tie in distance?** The player with the lower number. Numbers are drawn each round.
-- **What if nobody gets a seat?** Nobody is out, and the round is played again with the same
-  animals. If nobody even listed an animal, the game is called off.
-- **Should there be a limit on such replays?** There is none, though a replay takes no animal away.
-  So players who all miss on purpose, or one person with several connections, can keep the only
-  carousel for ever. The alternative is to call a game off after a few replays in a row, which would
-  now and then end an honest one.
 - **May one address hold every place?** It may, since a party can share one. So one person can take
   all 100 places in the hall, or all ten in a game. The alternative is a cap for each address.
 
@@ -34,6 +28,8 @@
 8. A round has the last round's animals, less those that the attendant is said to take away.
 9. While I'm still in a game, nothing that anyone outside it does sends me a message.
 10. No other guest can change my list or my vote, or get ahead of me in line.
+11. Whatever its players do, a game that starts with N players is over within 4 × (N − 1) rounds.
+12. A game is never called off in a round in which somebody got a seat.
 
 ## Other rules
 - A server has one carousel, and room for 100 guests. Those who aren't playing only watch.
@@ -51,6 +47,11 @@
 - The music stops as soon as everyone has a list, and until then a list can be replaced. Everyone is
   told who has chosen. A player with no list when time runs out gets no seat.
 - The pace is steady if a list doesn't give one. A list can't name an animal twice.
+- A round is seatless if nobody gets a seat, though somebody had a list. It puts nobody out, and is
+  replayed, up to three times in a row. Everyone is warned after the third, and the fourth calls the
+  game off, with no winner. Only a round in which somebody gets a seat sets the count back. Leaving
+  doesn't, and each game starts from nothing.
+- A round in which nobody had a list puts everyone out, and nobody wins.
 - Disconnecting forfeits the game, and coming back doesn't restore a place in it. If that leaves one
   player in, they win at once. Others' numbers close up, in the same order.
 - A client is disconnected after a minute of silence before it has a name, after an hour of silence

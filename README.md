@@ -35,8 +35,9 @@ bump someone else off. You can dash 7 steps, counting one to get in to the middl
 the inner.
 
 Whoever is left standing is out, and helps choose the next tune, as in `vote tango`. An animal is
-taken away for each of them, and the last rider wins. The other commands are `look`, `who`, `help`
-and `quit`.
+taken away for each of them, and the last rider wins. If somebody had a list but nobody got a seat,
+the round is replayed, though the fourth such round in a row calls the game off. The other commands
+are `look`, `who`, `help` and `quit`.
 
 ## What's proved
 **Seats.** These are about the result of a round, for the lists and paces that it holds.
@@ -52,6 +53,10 @@ and `quit`.
 - A game starts with four to ten players. Each round starts with everyone who is still in, and one
   animal too few. Whoever gets a seat stays in, and nobody who is out is dealt in again. Whoever is
   left standing is out, unless somebody had a list and nobody got a seat.
+- Three such rounds in a row put nobody out, and the fourth ends the game with nobody still in.
+  Leaving doesn't change that count, and each game starts from nothing. A game is never called off
+  in a round in which somebody got a seat.
+- Whatever its players do, a game that starts with N players has at most 4 × (N − 1) rounds.
 - A round's animals are the last round's, less just those that the attendant is said to take away.
 - Only players who are out have a vote, and no tune has more votes than the one that's played.
   A vote stands until the next round starts, unless the voter changes it or leaves.
@@ -84,6 +89,7 @@ a reply takes, and they trust the system's random numbers.
 - That a visit sends the other guests only a few lines, and that a full hall can still come in at
   once. That each address has an allowance of its own was only tried by hand.
 - Putting clues, pictures, charts and results into words, naming the winner, and counting votes.
+  So are the warning before a game is called off, and the line that says it has been.
   A referee that shares no code with the server judges whole games from what every guest sees,
   including ties, each cell of each chart, the "Out:" line, votes and the animals taken away.
 - That the draws are fair: the music may stop on any beat, a clue favors none of the beats that it

@@ -1,19 +1,22 @@
-// A whole game: rounds with a break after each, until one player is left.
+// A whole game: rounds with a break after each, until one player is left or it's called off.
 import random { Rng }
 import ./carousel { Animal, Pace, Tune }
 import ./command { Name }
 import ./dice { Dice }
 import ./round { Ending, Layout, ListRefusal, Round }
+import ./scramble { none_shared }
 
 pub const min_players = 4
 pub const max_players = 10
+pub const max_seatless_rounds = 4  // This many in a row call a game off.
 
 pub type Game {
   pub readonly players: List<Name>,   // all who started, unless they've disconnected
   pub readonly still_in: List<Name>,  // those of them who aren't out
   pub readonly animals: List<Animal>,
   pub readonly round_number: Int = 1,
-  pub readonly round: Round?,  // none during a break
+  pub readonly round: Round?,              // none during a break
+  pub readonly seatless_rounds: Size = 0,  // how many in a row have just been played
   votes: Map<Name, Tune> = Map(),
   starters: ProofOnly<Size>,  // how many players it began with
 }
@@ -47,12 +50,22 @@ pub type Game {
     @round_number == old @round_number and (@round is none or (old @round) is not none)
   }
 
+  // Only stopping the music changes the count of seatless rounds, and a game ends at the fourth.
+  claim every method except [stop_music] { @seatless_rounds == old @seatless_rounds }
+  claim @seatless_rounds < 4 or @still_in.is_empty()
+
+  // This is why the rounds run out: each player who has gone accounts for four of them at most.
+  claim match @round {
+    some(_) => @round_number <= 4 * (@starters - (@animals.size + 1)) + @seatless_rounds + 1
+    none => @round_number <= 4 * (@starters - @still_in.size) + @seatless_rounds
+  }
+
 pub fn start(edit dice: Dice, players: [Name]) -> Game {
   proved require 4 <= players.size <= 10  // These limits are the spec's.
   proved require players.all_distinct(name => name)
   claim result.still_in == players and result.is_dealt_one_animal_short()
   claim result.players == players and result.round_number == 1 and result.votes.is_empty()
-  claim result.starters == players.size
+  claim result.starters == players.size and result.seatless_rounds == 0
 
   // All that's public comes from the open dice.
   claim result.animals == Animal.all.first_items(players.size - 1)
@@ -84,6 +97,7 @@ pub spec fn Game.is_alike(self, other: Game, viewer: Name) -> Bool {
     and @still_in == other.still_in
     and @animals == other.animals
     and @round_number == other.round_number
+    and @seatless_rounds == other.seatless_rounds
     and @starters == other.starters
     and identical(@votes, other.votes)
     and match @round {
@@ -97,6 +111,7 @@ pub spec fn Game.is_dealt_like(self, other: Game, viewer: Name) -> Bool {
   @players == other.players
     and @still_in == other.still_in
     and @round_number == other.round_number
+    and @seatless_rounds == other.seatless_rounds
     and @starters == other.starters
     and identical(@votes, other.votes)
     and @round is some(playing)
@@ -115,25 +130,29 @@ pub fn Game.choose(edit self, name: Name, choices: [Animal], pace: Pace) fails L
 }
 
 // Puts out everyone who is left standing. If that's everyone, they get another go, unless none of
-// them even tried.
+// them even tried or the game is called off.
 pub fn Game.stop_music(edit self) -> Ending {
   require @round is not none
   claim (old @round) is some(played) and result == played.stop_music()
+  claim @seatless_rounds == if result.is_seatless() { old @seatless_rounds + 1 } else { 0 }
   claim every name: Name {
     @still_in.has(name)
-      == ((old @still_in).has(name) and (result.is_replayed() or result.seated().has(name)))
+      == ((old @still_in).has(name)
+        and ((result.is_seatless() and @seatless_rounds < 4) or result.seated().has(name)))
   }
 
-  // Nobody who got a seat is put out.
+  // Nobody who got a seat is put out, or has the game called off.
   claim every place, name in result.names {
-    if result.scramble.seats[place] is not none { @still_in.has(name) }
+    if result.scramble.seats[place] is not none { @still_in.has(name) and @seatless_rounds == 0 }
   }
 
-  // Someone left standing stays in exactly when nobody got a seat, though somebody had a list.
+  // Someone left standing stays in exactly when nobody got a seat, though somebody had a list,
+  // and it's no more than the third such round in a row.
   claim (old @round) is some(played) and every place, walker in played.walkers {
     if result.scramble.seats[place] is none {
       @still_in.has(walker.name)
         == ((every seat in result.scramble.seats { seat is none })
+          and old @seatless_rounds < 3
           and any other in played.walkers { other.has_chosen() })
     }
   }
@@ -141,8 +160,34 @@ pub fn Game.stop_music(edit self) -> Ending {
   playing = @round.take() else panic("the music isn't playing")
   ending = playing.stop_music()
   seated = ending.seated()
-  if not ending.is_replayed() { @still_in.retain(name => seated.has(name)) }
+  @seatless_rounds = if ending.is_seatless() { @seatless_rounds + 1 } else { 0 }
+  is_replayed = ending.is_seatless() and @seatless_rounds < max_seatless_rounds
+  if not is_replayed { @still_in.retain(name => seated.has(name)) }
+  proof if not is_replayed { riders_fit(@still_in, ending, @animals) }
   ending
+}
+
+// Each rider has an animal of their own, so there are no more riders than animals.
+proof fn riders_fit(riders: [Name], ending: Ending, animals: [Animal]) {
+  spec seats = ending.scramble.seats
+
+  require riders.all_distinct(name => name) and ending.names.all_distinct(name => name)
+  require seats.size == ending.names.size and none_shared(seats)
+  require every seat in seats {
+    if seat is some(animal) { animals.has(animal) }
+  }
+
+  require every rider in riders {
+    any place, name in ending.names { name == rider and seats[place] is not none }
+  }
+
+  claim riders.size <= animals.size
+
+  pigeonhole(
+    riders,
+    rider => seats.get(ending.names.find(rider) else 0) else none,
+    animals.map(animal => some(animal)),
+  )
 }
 
 spec fn Game.keeps_other_votes(self, earlier: Game, name: Name) -> Bool {

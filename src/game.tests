@@ -18,8 +18,11 @@ fn game_in_break(edit dice: Dice) -> Game {
   }
 }
 
-test "a game loses an animal each round, and ends with one winner" (seed: Int, count: PlayerCount) {
-  var dice = Dice.seeded(seed)
+test "a game loses an animal each round, and ends with one winner unless it's called off" (
+  seed: Int,
+  count: PlayerCount,
+) {
+  var dice = Dice.seeded(seed), seatless = 0
   var game = start(edit dice, names[..count])
   loop {
     walkers = game.round?.walkers.map(walker => walker.name) else []
@@ -29,7 +32,8 @@ test "a game loses an animal each round, and ends with one winner" (seed: Int, c
     game.everyone_tries(edit dice.open)
     ending = game.stop_music()
     seated = ending.seated().sorted()
-    expect game.still_in == if seated.is_empty() { walkers.sorted() } else { seated }
+    seatless = if seated.is_empty() { seatless + 1 } else { 0 }
+    expect game.still_in == if 1 <= seatless <= 3 { walkers.sorted() } else { seated }
     if game.is_over() { break }
 
     before = game.animals
@@ -38,7 +42,7 @@ test "a game loses an animal each round, and ends with one winner" (seed: Int, c
     expect Set.of(game.animals + removed) == Set.of(before)
   }
 
-  expect game.still_in.size == 1
+  expect game.still_in.size == if seatless == 4 { 0 } else { 1 }
 }
 
 test "a game in which nobody lists an animal has no winner" {

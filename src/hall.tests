@@ -174,9 +174,10 @@ fn Fair.line_up(edit self, names: [Name]) {
   }
 }
 
-// A game of four has just started, and wes only watches.
+// A game of four has just started, and wes only watches. Some deals leave a player no way to miss,
+// or to get a seat, but this seed's allow all that the tests below ask.
 fn fair_with_four() -> Fair {
-  var fair = Fair(1)
+  var fair = Fair(2)
   fair.hall.join("wes")
   fair.line_up(four)
   fair.wait(30s)

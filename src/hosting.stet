@@ -126,9 +126,10 @@ fn Hall.stop_music(edit self, now: MonotonicTime) {
 
   edit current = @game else panic("there's no game")
   ending = current.stop_music()
+  verdict = screen.verdict(ending, current.seatless_rounds)
   is_over = current.is_over()
   voters = current.players.filter(name => current.is_out(name))
-  @tell_everyone("\n{screen.story(ending)}\n{screen.verdict(ending)}")
+  @tell_everyone("\n{screen.story(ending)}\n{verdict}")
   if is_over { return }
 
   @deadline = now + @timing.pause

@@ -2,7 +2,7 @@
 import random
 import tasks
 import server/scenarios { checkpoint, close, kill, send_sigterm, start, wait, write_bytes }
-import ./referee { Play }
+import ./referee { Play, Ruling }
 
 const welcome = "Welcome to Carousel Musical Chairs! What's your name?\n"
 
@@ -299,13 +299,14 @@ fn page_in(screen: Str) -> Str {
 
 fn picture_in(screen: Str) -> Str { page_in(screen).cut_text("Your clue: ").0 }
 
-// Each player picks animals and a pace. Returns who is still in, and what each guest heard after
-// the music stopped.
+// Each player picks animals and a pace. Returns the referee's ruling, and what each guest heard
+// after the music stopped.
 fn Crowd.play_round(
   edit self,
   screens: Map<Text, Text>,
   players: [Text],
-) -> (List<Text>, Map<Text, Text>) {
+  seatless_before: Int,
+) -> (Ruling, Map<Text, Text>) {
   var plays = List<Play>()
   for name in players {
     animals = referee.animals_on(screens[name])
@@ -328,9 +329,9 @@ fn Crowd.play_round(
 
   story = endings[players[0]]
   for _, ending in endings { expect without_ballot(ending) == without_ballot(story) }
-  ruling = referee.check_round(plays, story)
+  ruling = referee.check_round(plays, story, seatless_before)
   @ties += ruling.ties
-  (ruling.still_in, endings)
+  (ruling, endings)
 }
 
 fn without_ballot(text: Str) -> List<Str> {
@@ -355,15 +356,23 @@ fn Crowd.vote(edit self, out: [Text]) -> List<Text> {
 fn Crowd.play_game(edit self, players: [Text]) {
   for name in players { @say(name, "ready") }
   if players.size < 10 { wait(30s) }
-  var screens = @collect(), still_in = copy players
+  var screens = @collect(), still_in = copy players, seatless = 0
   loop {
     check_screens(screens, still_in)
-    (survivors, endings) = @play_round(screens, still_in)
-    still_in = survivors
-    if still_in is [winner] {
-      expect endings[winner].ends_with(
-        "\n{winner} wins the game! Type `ready` to play the next one.\n"
-      )
+    (ruling, endings) = @play_round(screens, still_in, seatless)
+    still_in = ruling.still_in
+    seatless = ruling.seatless
+    if still_in.size <= 1 {
+      outcome = if still_in is [winner] {
+        "{winner} wins the game!"
+      } else {
+        "Nobody wins this game."
+      }
+
+      for _, ending in endings {
+        expect ending.ends_with("\n{outcome} Type `ready` to play the next one.\n")
+      }
+
       return
     }
 

@@ -63,11 +63,12 @@ fn beats_of_tune(screen: Str) -> (Int, Int) {
   (number(words[0]), number(words[2]))
 }
 
-// `ties` is how many times someone missed an animal only because of their number.
-pub data Ruling { still_in: List<Text>, ties: Int }
+// `ties` is how many times someone missed an animal only because of their number, and `seatless` is
+// how many rounds in a row have now given nobody a seat.
+pub data Ruling { still_in: List<Text>, ties: Int, seatless: Int }
 
 // Checks the story of the scramble, and who it says is out.
-pub fn check_round(plays: [Play], story: Str) -> Ruling {
+pub fn check_round(plays: [Play], story: Str, seatless_before: Int) -> Ruling {
   stop = number(after(story, "The music stops on beat ").cut('!').0)
   var riders = Map<Text, Text>(), ties = 0
   for line in story.lines() {
@@ -101,14 +102,27 @@ pub fn check_round(plays: [Play], story: Str) -> Ruling {
   }
 
   players = players_on(plays[0].screen)
+  seatless = if riders.is_empty() { seatless_before + 1 } else { 0 }
+  check_seatless(story, seatless)
   if riders.is_empty() {
-    expect story.contains("\nNobody got a seat, so nobody is out.\n") and not story.contains("Out:")
-    return Ruling { still_in: players, ties }
+    expect not story.contains("Out:")
+    return Ruling { still_in: if seatless == 4 { [] } else { players }, ties, seatless }
   }
 
   out = players.filter(name => not riders.values().has(name))
   expect after(story, "\nOut: ").lines()[0] == "{out.join(", ")}."
-  Ruling { still_in: riders.values(), ties }
+  Ruling { still_in: riders.values(), ties, seatless }
+}
+
+// Three seatless rounds in a row are replayed, the third with a warning, and the fourth isn't.
+fn check_seatless(story: Str, seatless: Int) {
+  replay = "\nNobody got a seat, so nobody is out.\n"
+  warning = "If nobody gets a seat next round, the game is called off.\n"
+  called_off = "\nNobody got a seat for 4 rounds running, so the game is called off.\n"
+  expect story.contains(replay) == (1 <= seatless <= 3)
+  expect story.contains("{replay}{warning}") == (seatless == 3)
+  expect story.contains(called_off) == (seatless == 4)
+  expect story.count("called off") == Int(seatless >= 3)
 }
 
 // A player's tries are told in the order of their list, each with the right number of steps.

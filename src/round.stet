@@ -223,7 +223,7 @@ fn Round.claimant(self, walker: Walker) -> Claimant {
 }
 
 // Whether somebody tried for a seat, but nobody got one.
-pub fn Ending.is_replayed(self) -> Bool {
+pub fn Ending.is_seatless(self) -> Bool {
   claim result
     == (not @scramble.attempts.is_empty()
       and every place in 0..@names.size { @scramble.seats[place] is none })

@@ -1,7 +1,7 @@
 // How the game looks to the players.
 import ./carousel { Animal, Beat, Pace, Ring, Tune, reach, track_size }
 import ./command { Name }
-import ./game { Changeover }
+import ./game { Changeover, max_seatless_rounds }
 import ./round { Ending, Hand, ListRefusal, Picture, Round }
 import ./scramble { Attempt }
 
@@ -178,10 +178,24 @@ fn tie_note(ending: Ending, attempt: Attempt, rival: Size) -> Str {
   }
 }
 
-pub fn verdict(ending: Ending) -> Text {
-  if ending.is_replayed() { return "Nobody got a seat, so nobody is out." }
+// `seatless_rounds` is how many there have been in a row, counting this round.
+pub fn verdict(ending: Ending, seatless_rounds: Size) -> Text {
+  if ending.is_seatless() { return seatless_verdict(seatless_rounds) }
   out = ending.standing()
   if out.is_empty() { "Everyone got a seat." } else { "Out: {out.join(", ")}." }
+}
+
+fn seatless_verdict(rounds: Size) -> Text {
+  if rounds >= max_seatless_rounds {
+    return "Nobody got a seat for {rounds} rounds running, so the game is called off."
+  }
+
+  var text = "Nobody got a seat, so nobody is out."
+  if rounds == max_seatless_rounds - 1 {
+    text.add("\nIf nobody gets a seat next round, the game is called off.")
+  }
+
+  text
 }
 
 pub fn changeover(news: Changeover) -> List<Text> {
