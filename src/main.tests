@@ -264,7 +264,14 @@ test "the first deal is different each time that the server starts" with scenari
 }
 
 // Guests who act at random, and what each has been sent that hasn't been judged yet.
-type Crowd { names: List<Text>, rng: random.Rng, heard: Map<Text, Text> = Map(), ties: Int = 0 }
+type Crowd {
+  names: List<Text>,
+  rng: random.Rng,
+  is_stalling: Bool = false,  // whether they do their best to miss
+  heard: Map<Text, Text> = Map(),
+  ties: Int = 0,
+  games_called_off: Int = 0,
+}
 
 fn Crowd.say(edit self, name: Str, line: Str) {
   reply = send(name, "{line}\n")
@@ -299,6 +306,12 @@ fn page_in(screen: Str) -> Str {
 
 fn picture_in(screen: Str) -> Str { page_in(screen).cut_text("Your clue: ").0 }
 
+fn Crowd.pick(edit self, screen: Str) -> (List<Text>, Int) {
+  if @is_stalling { return referee.worst_try(screen) }
+  animals = referee.animals_on(screen)
+  (@rng.sample(animals, if animals.size > 4 { 3 } else { 2 }), @rng.between(1, 3))
+}
+
 // Each player picks animals and a pace. Returns the referee's ruling, and what each guest heard
 // after the music stopped.
 fn Crowd.play_round(
@@ -309,9 +322,7 @@ fn Crowd.play_round(
 ) -> (Ruling, Map<Text, Text>) {
   var plays = List<Play>()
   for name in players {
-    animals = referee.animals_on(screens[name])
-    choices = @rng.sample(animals, if animals.size > 4 { 3 } else { 2 })
-    pace = @rng.between(1, 3)
+    (choices, pace) = @pick(screens[name])
     @say(name, "try {choices.join(" ")} {["slow", "steady", "fast"][pace - 1]}")
     plays.push(Play { name, screen: screens[name], choices, pace })
   }
@@ -363,6 +374,7 @@ fn Crowd.play_game(edit self, players: [Text]) {
     still_in = ruling.still_in
     seatless = ruling.seatless
     if still_in.size <= 1 {
+      @games_called_off += Int(still_in.is_empty())
       outcome = if still_in is [winner] {
         "{winner} wins the game!"
       } else {
@@ -396,5 +408,16 @@ test "a referee finds no fault in whole games of every size" with scenarios {
     }
 
     expect crowd.ties > 0
+  })
+}
+
+test "players who do their best to miss can't keep the carousel" with scenarios {
+  set_time_limit(120s)
+  with_server(() => {
+    names: List<Text> = List.filled_by(11, number => "p{number}")
+    var crowd = Crowd { names, rng: random.new(1), is_stalling: true }
+    for name in crowd.names { join(name) }
+    for count in 4..=10 { crowd.play_game(crowd.rng.sample(crowd.names, count)) }
+    expect crowd.games_called_off > 0
   })
 }

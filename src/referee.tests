@@ -54,6 +54,20 @@ pub fn check_chart(screen: Str, name: Str) {
   }
 }
 
+// The animal and the pace that a player's chart shows out of reach on the most beats.
+pub fn worst_try(screen: Str) -> (List<Text>, Int) {
+  var tries = List<(Int, Text, Int)>()
+  for animal in animals_on(screen) {
+    cells = chart_row(screen, animal)
+    for at, block in cells.chunks(cells.size / 3).list() {
+      tries.push((block.count(cell => cell == "-"), animal, at + 1))
+    }
+  }
+
+  (_, animal, pace) = tries.max() else panic("the chart is empty")
+  ([animal], pace)
+}
+
 fn chart_row(screen: Str, label: Str) -> List<Text> {
   after(screen, "\n  {label} ").lines()[0].replace("|", " ").words().map(word => Text(word))
 }
