@@ -1,4 +1,5 @@
 // These tests run the real main on a simulated network and clock.
+import fake_net
 import random
 import tasks
 import server/scenarios { checkpoint, close, kill, send_sigterm, start, wait, write_bytes }
@@ -155,6 +156,29 @@ test "a player who stops reading holds up nobody, and is cut off" with scenarios
   })
 }
 
+test "a guest who falls too far behind is told so, and disconnected" with scenarios {
+  with_server(() => {
+    // Games in which nobody lists anything then go by fast enough to fill an outbox in a minute.
+    start(["--listen", "127.0.0.1:8090", "--gathering", "10ms", "--choosing", "10ms"])
+    for name in four + ["slow"] { join(name) }
+    since = checkpoint()
+    _ = write_bytes("slow", "help\n".repeat(200), 0s)
+
+    var news_size = 0
+    while news_size < 100_000 {
+      for name in four { _ = write_bytes(name, "ready\n", 0s) }
+      for name in four[1..] { _ = receive(name) }
+      news_size += receive("ann").size
+    }
+
+    expect checkpoint().at - since.at < 55_000
+    expect send("ann", "who\n") == "Here: ann, bob, cy, dee, slow.\n"
+    reply = write_bytes("slow", "", 1s)
+    expect reply.bytes().ends_with("\nYou fell too far behind.\n") and reply.is_closed()
+    expect send("ann", "who\n") == "slow leaves.\nHere: ann, bob, cy, dee.\n"
+  })
+}
+
 // Comes in, gets in line and leaves, many times over and as fast as the server allows.
 fn come_and_go(times: Size) {
   for _ in 0..times {
@@ -201,6 +225,32 @@ test "an address that has used up its visits gets another in a second" with scen
       == "{welcome}! Too many have come in from your address. Try again in a moment.\n"
     wait(1s)
     join("ann")
+  })
+}
+
+// Gives a name from this address, and returns the reply. Named connections all share one address.
+fn give_name_from(address: Str, name: Str) -> Text {
+  fake_net.at(address)
+  socket = net.connect("127.0.0.1", scenarios.port)
+  fake_net.at("")
+  expect socket.next()?.utf8_lossy() == welcome
+  socket.add("{name}\n")
+  socket.next()?.utf8_lossy() else ""
+}
+
+test "an address that has used up its visits keeps nobody else out" with scenarios {
+  with_server(() => {
+    come_and_go(300)
+    since = checkpoint()
+    expect send("stranger", "stranger\n")
+      == "{welcome}! Too many have come in from your address. Try again in a moment.\n"
+
+    // An allowance that they shared with the stranger could have regained one visit, but not two.
+    for name in ["ann", "bob"] {
+      expect give_name_from("192.0.2.7", name).starts_with("Hello, {name}.")
+    }
+
+    expect checkpoint().at - since.at < 1000
   })
 }
 
