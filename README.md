@@ -70,7 +70,10 @@ are `look`, `who`, `help` and `quit`.
 
 **Floods.**
 - No command, arrival or departure of someone who isn't still in a game writes to anyone who is.
-- Nobody enters the hall unless the limit on visits has allowed it.
+- Nobody enters the hall unless the limit on visits has allowed it. A visit is counted against the
+  address that the connection comes from.
+- Once a connection has been handed its guest's last mail, it takes no more mail and no more
+  commands.
 
 **Secrets.** src/secrecy.stet proves these of the letters that the hall writes to each guest,
 whether they're playing, out or only watching.
@@ -87,7 +90,9 @@ a reply takes, and they trust the system's random numbers.
 - Reading commands, telling the hall who typed them, passing votes on to the game, and delivering
   each letter to the right connection.
 - That a visit sends the other guests only a few lines, and that a full hall can still come in at
-  once. That each address has an allowance of its own was only tried by hand.
+  once. That one address can come in while another is refused.
+- That a guest who falls 64 KB behind is told so in their last mail, and is then disconnected and
+  gone from the hall.
 - Putting clues, pictures, charts and results into words, naming the winner, and counting votes.
   So are the warning before a game is called off, and the line that says it has been.
   A referee that shares no code with the server judges whole games from what every guest sees,

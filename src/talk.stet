@@ -21,6 +21,11 @@ pub const options: listener.Options = listener.Options {
 }
 
 pub fn handle_connection(edit connection: listener.Connection) {
+  // Once a guest has been handed their last mail, they get no more, and nothing more is read.
+  claim after state.take_outbox(_) returned outbox {
+    if outbox.is_last { state.take_outbox never called and next_line never called }
+  }
+
   guest = ask_name(edit connection) else return
   connection.idle_timeout = guest_idle_timeout
   loop {
@@ -47,6 +52,11 @@ pub fn handle_connection(edit connection: listener.Connection) {
 fn ask_name(edit connection: listener.Connection) -> Guest? {
   // Nobody comes in without using up one of their address's visits.
   claim before state.join(_) { last rate.spend(visits, _, 1) returned true }
+
+  // Nobody uses up, or is refused for, the visits of another address.
+  claim before rate.spend(_, key, _) {
+    last listener.Connection.source(_) returned source and key == "{source}"
+  }
 
   connection.send("Welcome to Carousel Musical Chairs! What's your name?\n")
   loop {
