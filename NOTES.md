@@ -1,18 +1,7 @@
 # Notes
 
 ## Open questions about the spec
-- **Can several players go out in one round?** Lists and reach can leave more than one standing.
-  They are all out, and the server then removes as many animals as it takes to leave one fewer
-  than the players. The other reading is exactly one animal a round, which gives rounds with a
-  seat for everyone.
-- **May a list name every animal?** If it could, whether you get a seat wouldn't depend on your
-  list or your clue at all. So a list holds three animals, or two once four or fewer are left.
-- **How fast do players walk?** Each secretly picks one of three paces, along with their list. The
-  spec doesn't ask for that, but nearly every game ends with two players and one animal, and
-  without it they'd have nothing to decide.
-- **Who wins a tie in distance?** The player with the lower number. Numbers are drawn each round.
-- **May one address hold every place?** It may, since a party can share one. So one person can take
-  all 100 places in the hall, or all ten in a game. The alternative is a cap for each address.
+None.
 
 ## Rules that must always hold
 1. No animal carries two riders, and no rider gets two animals.
@@ -36,6 +25,7 @@
 - A name is 1 to 12 ASCII letters and digits, a letter first, and is shown in lower case. There are
   no passwords, and a name is free again once its connection ends.
 - One address can give 200 names at once, and then one a second. After that it's told to wait.
+- One address may hold every place in the hall or in a game, since a party can share one.
 - A game starts at once when at least four are ready and nobody else is here, or when ten are ready.
   Otherwise it starts after the gathering time, if four are still ready.
 - Guests hear who arrives, gets in line and leaves. Those who are still in a game only hear when one
@@ -46,7 +36,11 @@
 - A clue leaves three or four of the tune's eight beats open. Two players may get the same one.
 - The music stops as soon as everyone has a list, and until then a list can be replaced. Everyone is
   told who has chosen. A player with no list when time runs out gets no seat.
-- The pace is steady if a list doesn't give one. A list can't name an animal twice.
+- A list holds three animals, or two once four or fewer are left, and can't name one twice. If it
+  could name them all, getting a seat wouldn't depend on the list or the clue.
+- Each player secretly picks one of three paces. It's steady if a list doesn't give one.
+- A tie in distance goes to the lower number, and numbers are drawn each round.
+- Several players may go out in one round. As many animals are then taken away as leave one too few.
 - A round is seatless if nobody gets a seat, though somebody had a list. It puts nobody out, and is
   replayed, up to three times in a row. Everyone is warned after the third, and the fourth calls the
   game off, with no winner. Only a round in which somebody gets a seat sets the count back. Leaving

@@ -11,6 +11,10 @@ and then `ready`. Listen on `0.0.0.0:9000` to let other machines in. `--choosing
 and `--gathering 30s` set the time for a round, for the break after it, and for more players to
 get ready. Nothing is saved.
 
+Before you open the server to strangers, know that one address may hold every place in the hall or
+in a game, since a party can share one. And although each address can only come in so often, someone
+with many addresses can still flood guests who aren't playing, and so get them disconnected.
+
 ## How to play
 Each round shows everyone the carousel, unrolled into a loop of 24 steps. Only you see your clue,
 and a chart of how far you'd be from each animal on the beats that it leaves open.
@@ -94,7 +98,7 @@ a reply takes, and they trust the system's random numbers.
 - That a guest who falls 64 KB behind is told so in their last mail, and is then disconnected and
   gone from the hall.
 - Putting clues, pictures, charts and results into words, naming the winner, and counting votes.
-  So are the warning before a game is called off, and the line that says it has been.
+  That includes the warning before a game is called off, and the line that says it has been.
   A referee that shares no code with the server judges whole games from what every guest sees,
   including ties, each cell of each chart, the "Out:" line, votes and the animals taken away.
 - That the draws are fair: the music may stop on any beat, a clue favors none of the beats that it
