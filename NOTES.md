@@ -19,18 +19,40 @@ None.
 10. No other guest can change my list or my vote, or get ahead of me in line.
 11. Whatever its players do, a game that starts with N players is over within 4 × (N − 1) rounds.
 12. A game is never called off in a round in which somebody got a seat.
+13. A computer's list and pace depend only on the picture and its own clue, never on the stopping
+    beat or anyone else's clue, list or pace.
+14. A computer never takes a place that a person in line could have had.
 
 ## Other rules
-- A server has one carousel, and room for 100 guests. Those who aren't playing only watch.
+- A server has one carousel, and room for 100 guests, not counting computers. Those who aren't
+  playing only watch.
 - A name is 1 to 12 ASCII letters and digits, a letter first, and is shown in lower case. There are
   no passwords, and a name is free again once its connection ends.
 - One address can give 200 names at once, and then one a second. After that it's told to wait.
 - One address may hold every place in the hall or in a game, since a party can share one.
-- A game starts at once when at least four are ready and nobody else is here, or when ten are ready.
-  Otherwise it starts after the gathering time, if four are still ready.
+- A line has enough players if it holds four people, or anyone who has asked for computers. The game
+  then starts at once if every guest is in line or ten are, and otherwise after the gathering time.
+  It goes on hold if the line stops having enough.
 - Guests hear who arrives, gets in line and leaves. Those who are still in a game only hear when one
   of them leaves, and can ask with `who`.
-- Anyone who isn't still in a game can get in line for the next. The first ten in line play.
+- Anyone who isn't still in a game can get in line for the next. The first ten in line play, and
+  computers bring the game up to the largest size that any of those ten asked for.
+- `fill` gets me in line as `ready` does, or keeps my place, and asks for a game of 4 to 10 (4 if I
+  don't say). The size is one number in plain digits, and a bad one is refused before anything else.
+  The other guests who'd hear of a `ready` hear of my request, but not its size. A further `fill`
+  replaces the size, and tells only me. The request lapses when my game starts or I leave.
+- If my `ready` gets me into a line of fewer than four, none with a request, I'm told about `fill`.
+  A `ready` that's refused brings no hint.
+- Computers are named, in order, bot-ada, bot-ben, bot-col, bot-dot, bot-eli, bot-fay, bot-gus,
+  bot-hal and bot-ivy, which no guest can be. `who` lists them after the guests until their game
+  ends. They play by the same rules as people, but never vote.
+- A computer chooses as the round is dealt, with no `has chosen` line, and keeps that list even if
+  somebody then leaves. At each pace, an animal scores 2 for each starred cell of its chart and 1
+  for each other cell within reach. The list for a pace is as long as the round allows, highest
+  score first and then alphabetical. It takes the pace whose list has the highest total, and a tie
+  goes to steady, then slow, then fast.
+- As soon as two or more computers are still in and no person is, the computers win, with no ballot
+  or break. That isn't a calling off. A computer that's the last one in wins as a person would.
 - The first tune is the waltz. Players who are out can vote at any time, and votes are cleared as a
   round starts. Chance settles a tied vote, and picks the animals to take away.
 - A clue leaves three or four of the tune's eight beats open. Two players may get the same one.
@@ -41,10 +63,10 @@ None.
 - Each player secretly picks one of three paces. It's steady if a list doesn't give one.
 - A tie in distance goes to the lower number, and numbers are drawn each round.
 - Several players may go out in one round. As many animals are then taken away as leave one too few.
-- A round is seatless if nobody gets a seat, though somebody had a list. It puts nobody out, and is
-  replayed, up to three times in a row. Everyone is warned after the third, and the fourth calls the
-  game off, with no winner. Only a round in which somebody gets a seat sets the count back. Leaving
-  doesn't, and each game starts from nothing.
+- A round is seatless if nobody gets a seat, though somebody had a list, even a computer. It puts
+  nobody out, and is replayed, up to three times in a row. Everyone is warned after the third, and
+  the fourth calls the game off, with no winner. Only a round in which somebody gets a seat sets the
+  count back. Leaving doesn't, and each game starts from nothing.
 - A round in which nobody had a list puts everyone out, and nobody wins.
 - Disconnecting forfeits the game, and coming back doesn't restore a place in it. If that leaves one
   player in, they win at once. Others' numbers close up, in the same order.
