@@ -101,6 +101,22 @@ pub fn Round.picture(self) -> Picture {
   Picture { carousel: @carousel, animals: @animals, spots, max_choices: @max_choices() }
 }
 
+// One cell of a player's chart, with their steps to the animal.
+pub type Cell = too_far | in_reach(Size) | nearest(Size)
+
+// The others' paces are secret, so this supposes that they're steady.
+pub fn Picture.cell(self, place: Size, pace: Pace, animal: Animal, beat: Beat) -> Cell {
+  var distances = @spots.map(spot => @carousel.distance(spot.start, :steady, animal, beat))
+  steps = @carousel.distance(@spots[place].start, pace, animal, beat)
+  if steps > reach { return :too_far }
+  distances[place] = steps
+  if distances.find_min_by(distance => distance) == place {
+    :nearest(steps)
+  } else {
+    :in_reach(steps)
+  }
+}
+
 pub fn Round.place_of(self, name: Name) -> Size? {
   @walkers.find_where(walker => walker.name == name)
 }

@@ -2,7 +2,7 @@
 import ./carousel { Animal, Beat, Pace, Ring, Tune, reach, track_size }
 import ./command { Name }
 import ./game { Changeover, max_seatless_rounds }
-import ./round { Ending, Hand, ListRefusal, Picture, Round }
+import ./round { Cell, Ending, Hand, ListRefusal, Picture, Round }
 import ./scramble { Attempt }
 
 pub fn help() -> Text {
@@ -82,7 +82,7 @@ fn draw_chart(picture: Picture, place: Size, hand: Hand) -> Text {
   ]
   for animal in picture.animals {
     lines.push(chart_row(animal.name, pace => {
-      chart_cells(beats, beat => chart_cell(picture, place, pace, animal, beat))
+      chart_cells(beats, beat => chart_cell(picture.cell(place, pace, animal, beat)))
     }))
   }
 
@@ -102,14 +102,10 @@ fn chart_cells(beats: [Beat], cell: fn(Beat) -> Text) -> Text {
   beats.map(beat => cell(beat).pad_start(cell_width)).join("")
 }
 
-// The others' paces are secret, so this supposes that they're steady.
-fn chart_cell(picture: Picture, place: Size, pace: Pace, animal: Animal, beat: Beat) -> Text {
-  var distances =
-    picture.spots.map(spot => picture.carousel.distance(spot.start, :steady, animal, beat))
-  distances[place] = picture.carousel.distance(picture.spots[place].start, pace, animal, beat)
-  if distances[place] > reach { return "- " }
-  is_nearest = distances.find_min_by(distance => distance) == place
-  "{distances[place]}{if is_nearest { "*" } else { " " }}"
+table chart_cell(cell: Cell) -> Text {
+  :too_far         => "- "
+  :in_reach(steps) => "{steps} "
+  :nearest(steps)  => "{steps}*"
 }
 
 fn prompt(picture: Picture) -> Text {
