@@ -41,17 +41,21 @@ pub proof fn alike_without(ones: [Walker], others: [Walker], viewer: Name, name:
 }
 
 // What `deal` will show everyone, given its open dice. Only proofs call this.
-pub fn layout_from(open: Rng, tune: Tune, players: [Name]) -> Layout {
+pub fn layout_from(open: Rng, tune: Tune, players: [PlayerName]) -> Layout {
   var rng = open
   lay_out(edit rng, tune, players)
 }
 
 pub fn Round.layout(self) -> Layout { Layout { carousel: @carousel, spots: @picture().spots } }
 
-// Whether nobody has picked a list or a pace yet.
+// Whether no person has picked a list or a pace yet, and each computer has a full list.
 pub spec fn Round.is_fresh(self) -> Bool {
   every walker in @walkers {
-    walker.hand.choices.is_empty() and walker.hand.pace == :steady
+    if is_computer(walker.name) {
+      walker.hand.choices.size == @max_choices()
+    } else {
+      walker.hand.choices.is_empty() and walker.hand.pace == :steady
+    }
   }
 }
 
@@ -74,7 +78,7 @@ pub fn stop_ignores_open_dice(
   edit dice: Dice,
   edit other_dice: Dice,
   tune: Tune,
-  players: [Name],
+  players: [PlayerName],
   animals: [Animal],
 ) -> Bool {
   proved require players.all_distinct(name => name) and identical(dice.secret, other_dice.secret)

@@ -6,7 +6,7 @@ pub const max_name_size = 12
 // Everyone sees a name, so it's plain enough that it can't pass for a message or for another name.
 pub type Name = Text where is_name(it)
 
-fn is_name(text: Str) -> Bool {
+pub fn is_name(text: Str) -> Bool {
   1 <= text.size <= max_name_size
     and text.bytes.all(byte => byte is 'a'..='z' | '0'..='9')
     and not text[0].is_digit()

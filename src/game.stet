@@ -1,8 +1,9 @@
-// A whole game: rounds with a break after each, until one player is left or it's called off.
+// A whole game: rounds with a break after each, until it's won or called off.
 import random { Rng }
 import ./carousel { Animal, Pace, Tune }
 import ./command { Name }
 import ./dice { Dice }
+import ./player { PlayerName, is_computer }
 import ./round { Ending, Layout, ListRefusal, Round }
 import ./scramble { none_shared }
 
@@ -11,8 +12,8 @@ pub const max_players = 10
 pub const max_seatless_rounds = 4  // This many in a row call a game off.
 
 pub type Game {
-  pub readonly players: List<Name>,   // all who started, unless they've disconnected
-  pub readonly still_in: List<Name>,  // those of them who aren't out
+  pub readonly players: List<PlayerName>,   // all who started, unless they've disconnected
+  pub readonly still_in: List<PlayerName>,  // those of them who aren't out
   pub readonly animals: List<Animal>,
   pub readonly round_number: Int = 1,
   pub readonly round: Round?,              // none during a break
@@ -60,7 +61,7 @@ pub type Game {
     none => @round_number <= 4 * (@starters - @still_in.size) + @seatless_rounds
   }
 
-pub fn start(edit dice: Dice, players: [Name]) -> Game {
+pub fn start(edit dice: Dice, players: [PlayerName]) -> Game {
   proved require 4 <= players.size <= 10  // These limits are the spec's.
   proved require players.all_distinct(name => name)
   claim result.still_in == players and result.is_dealt_one_animal_short()
@@ -119,10 +120,12 @@ pub spec fn Game.is_dealt_like(self, other: Game, viewer: Name) -> Bool {
     and playing.is_dealt_like(twin, viewer)
 }
 
-pub fn Game.is_out(self, name: Name) -> Bool { @players.has(name) and not @still_in.has(name) }
+pub fn Game.is_out(self, name: PlayerName) -> Bool {
+  @players.has(name) and not @still_in.has(name)
+}
 
-// If anyone is still in at that point, they've won.
-pub fn Game.is_over(self) -> Bool { @still_in.size <= 1 }
+// Whoever is still in at that point has won. That's one player, or else only computers.
+pub fn Game.is_over(self) -> Bool { @still_in.size <= 1 or @still_in.all(is_computer) }
 
 pub fn Game.choose(edit self, name: Name, choices: [Animal], pace: Pace) fails ListRefusal {
   edit playing = @round else fail ListRefusal.not_walking
@@ -135,7 +138,7 @@ pub fn Game.stop_music(edit self) -> Ending {
   require @round is not none
   claim (old @round) is some(played) and result == played.stop_music()
   claim @seatless_rounds == if result.is_seatless() { old @seatless_rounds + 1 } else { 0 }
-  claim every name: Name {
+  claim every name: PlayerName {
     @still_in.has(name)
       == ((old @still_in).has(name)
         and ((result.is_seatless() and @seatless_rounds < 4) or result.seated().has(name)))
@@ -168,7 +171,7 @@ pub fn Game.stop_music(edit self) -> Ending {
 }
 
 // Each rider has an animal of their own, so there are no more riders than animals.
-proof fn riders_fit(riders: [Name], ending: Ending, animals: [Animal]) {
+proof fn riders_fit(riders: [PlayerName], ending: Ending, animals: [Animal]) {
   spec seats = ending.scramble.seats
 
   require riders.all_distinct(name => name) and ending.names.all_distinct(name => name)
@@ -271,7 +274,7 @@ fn take_away(edit animals: List<Animal>, left: Size, edit rng: Rng) -> List<Anim
 
 // Someone who disconnects leaves no list and no vote behind.
 pub fn Game.withdraw(edit self, name: Name) {
-  claim every other: Name {
+  claim every other: PlayerName {
     @still_in.has(other) == (other != name and (old @still_in).has(other))
   }
 

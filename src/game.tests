@@ -1,4 +1,4 @@
-const names: List<Name> = ["a", "b", "c", "d", "e", "f", "g", "h", "i", "j"]
+const names: List<PlayerName> = ["a", "b", "c", "d", "e", "f", "g", "h", "i", "j"]
 
 type PlayerCount = Int where 4 <= it <= 10
 
@@ -88,4 +88,16 @@ test "someone who leaves takes their place and their vote with them" (seed: Int)
   _ = game.start_round(edit dice)
   for name in copy game.still_in[1..] { game.withdraw(name) }
   expect game.is_over() and game.round?.walkers.size == 1
+}
+
+test "a game goes on while a person is in it, and is over once only computers are" (
+  seed: Int,
+  count: PlayerCount,
+) {
+  var dice = Dice.seeded(seed)
+  var game = start(edit dice, player.with_computers(["ann", "bob"], count))
+  game.withdraw("ann")
+  expect not game.is_over()
+  game.withdraw("bob")
+  expect game.is_over() and game.still_in.size == count - 2
 }

@@ -5,6 +5,7 @@ import ./clue { Clue }
 import ./command { Name, Request }
 import ./dice { Dice }
 import ./game { Changeover, Game, max_players, min_players }
+import ./player { PlayerName, is_computer }
 import ./round { Round }
 import ./screen
 
@@ -43,14 +44,16 @@ pub spec fn Hall.keeps_time_with(self, earlier: Hall) -> Bool {
 // Whatever someone who isn't in the game does, those who are in it are sent nothing.
 spec fn Hall.spares_players(self, earlier: Hall, actor: Name) -> Bool {
   if earlier.game is some(current) and not current.still_in.has(actor) {
-    every player in current.still_in { texts_for(player, @mail) == texts_for(player, earlier.mail) }
+    every guest: Name {
+      if current.still_in.has(guest) { texts_for(guest, @mail) == texts_for(guest, earlier.mail) }
+    }
   }
 }
 
 // Everyone but the actor keeps their place in line, their place in the game and their hand.
 spec fn Hall.leaves_others_alone(self, earlier: Hall, actor: Name) -> Bool {
   @line.filter(name => name != actor) == earlier.line.filter(name => name != actor)
-    and every other: Name {
+    and every other: PlayerName {
       if other != actor {
         @game?.still_in.has(other) == earlier.game?.still_in.has(other)
           and @game?.round?.hand_of(other) == earlier.game?.round?.hand_of(other)

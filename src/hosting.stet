@@ -8,7 +8,7 @@ pub fn Hall.advance(edit self, now: MonotonicTime, edit dice: Dice) {
 
   // A game's deadline stays where it is until the next round or break begins.
   claim if (old @game) is some(current)
-      and current.still_in.size > 1
+      and not current.is_over()
       and (old @deadline) is some(time) {
     if current.round is none and now >= time {
       @game?.round is not none and @deadline == now + @timing.choosing
@@ -17,9 +17,11 @@ pub fn Hall.advance(edit self, now: MonotonicTime, edit dice: Dice) {
     }
   }
 
-  // A game that goes on has at least two players, and a deadline.
+  // A game that goes on has at least two players, of whom one is a person, and a deadline.
   claim if @game is some(current) {
-    current.still_in.size > 1 and (@deadline is not none or identical(self, old self))
+    current.still_in.size > 1
+      and (any name in current.still_in { not is_computer(name) })
+      and (@deadline is not none or identical(self, old self))
   }
 
   if @game is some(current) and not current.is_over() {
@@ -31,13 +33,13 @@ pub fn Hall.advance(edit self, now: MonotonicTime, edit dice: Dice) {
     }
   }
 
-  if @game is some(current) and current.is_over() { @end_game(current.still_in.first()) }
+  if @game is some(current) and current.is_over() { @end_game(current.still_in) }
   if @game is none { @gather(now, edit dice) }
 }
 
 spec fn Hall.is_time_to_stop(self, now: MonotonicTime) -> Bool {
   @game is some(current)
-    and current.still_in.size > 1
+    and not current.is_over()
     and current.round is some(playing)
     and ((@deadline is some(time) and now >= time)
       or every walker in playing.walkers { walker.has_chosen() })
@@ -54,7 +56,7 @@ fn Hall.gather(edit self, now: MonotonicTime, edit dice: Dice) {
   } else if @line.size >= min(@guests.size, max_players) or @is_past_deadline(now) {
     players = copy @line.first_items(max_players)
     @line.remove_range(0, players.size)
-    @game = game.start(edit dice, players)
+    @game = game.start(edit dice, player.with_computers(players, min_players))
     @announce_round(now)
   } else if @deadline is none {
     @deadline = now + @timing.gathering
@@ -128,7 +130,7 @@ fn Hall.stop_music(edit self, now: MonotonicTime) {
   ending = current.stop_music()
   verdict = screen.verdict(ending, current.seatless_rounds)
   is_over = current.is_over()
-  voters = current.players.filter(name => current.is_out(name))
+  voters = @guests.filter(guest => current.is_out(guest))
   @tell_everyone("\n{screen.story(ending)}\n{verdict}")
   if is_over { return }
 
@@ -137,8 +139,13 @@ fn Hall.stop_music(edit self, now: MonotonicTime) {
   @tell_everyone("The next round starts in {screen.seconds(@timing.pause)}.")
 }
 
-fn Hall.end_game(edit self, winner: Name?) {
-  result = if winner is some(name) { "{name} wins the game!" } else { "Nobody wins this game." }
+fn Hall.end_game(edit self, winners: [PlayerName]) {
+  result: Text = match winners {
+    [] => "Nobody wins this game."
+    [name] => "{name} wins the game!"
+    else => "The computers win the game!"
+  }
+
   @tell_everyone("{result} Type `ready` to play the next one.")
   @game = none
   @deadline = none

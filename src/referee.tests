@@ -31,27 +31,54 @@ pub fn players_on(screen: Str) -> List<Text> {
 
 // Checks that a chart has the beats that its clue leaves open, and this player's steps on each.
 pub fn check_chart(screen: Str, name: Str) {
-  (first, last) = beats_of_tune(screen)
-  clue = after(screen, "Your clue: ").lines()[0]
-  beats =
-    List.filled_by(last - first + 1, at => first + at).filter(beat => reads_as_true(clue, beat))
+  beats = open_beats(screen)
   expect chart_row(screen, "pace") == ["slow", "steady", "fast"]
   expect chart_row(screen, "beat").map(word => number(word)) == beats + beats + beats
-
-  players = players_on(screen)
   for animal in animals_on(screen) {
-    var cells = List<Text>()
-    for pace in 1..=3 {
-      for beat in beats {
-        own = rank(screen, name, pace, animal, beat)
-        is_nearest =
-          players.all(other => other == name or own < rank(screen, other, 2, animal, beat))
-        cells.push(if own.0 > 7 { "-" } else if is_nearest { "{own.0}*" } else { "{own.0}" })
-      }
+    expect chart_row(screen, animal)
+      == [1, 2, 3].flat_map(pace => cells(screen, name, pace, animal))
+  }
+}
+
+fn open_beats(screen: Str) -> List<Int> {
+  (first, last) = beats_of_tune(screen)
+  clue = after(screen, "Your clue: ").lines()[0]
+  List.filled_by(last - first + 1, at => first + at).filter(beat => reads_as_true(clue, beat))
+}
+
+// What a player's chart should show for one pace and one animal, given the picture and their clue.
+fn cells(screen: Str, name: Str, pace: Int, animal: Str) -> List<Text> {
+  players = players_on(screen)
+  open_beats(screen).map(beat => {
+    own = rank(screen, name, pace, animal, beat)
+    is_nearest = players.all(other => other == name or own < rank(screen, other, 2, animal, beat))
+    if own.0 > 7 { "-" } else if is_nearest { "{own.0}*" } else { "{own.0}" }
+  })
+}
+
+// What a computer has to play, given the picture and its clue.
+pub fn computer_play(screen: Str, name: Str) -> Play {
+  animals = animals_on(screen)
+  var best = Play { name, screen, choices: [], pace: 0 }, best_total = -1
+  for pace in [2, 1, 3] {
+    scores = Map.of(animals, animal => {
+      row = cells(screen, name, pace, animal)
+      (animal, row.count(cell => cell != "-") + row.count(cell => cell.ends_with("*")))
+    })
+
+    var choices = List<Text>()
+    for score in reverse 0..=8 {
+      choices.append(animals.filter(animal => scores[animal] == score))
     }
 
-    expect chart_row(screen, animal) == cells
+    choices.truncate(if animals.size > 4 { 3 } else { 2 })
+    total = choices.sum(animal => scores[animal])
+    if total > best_total {
+      (best, best_total) = (Play { name, screen, choices, pace }, total)
+    }
   }
+
+  best
 }
 
 // The animal and the pace that a player's chart shows out of reach on the most beats.

@@ -4,7 +4,9 @@ import random { Rng }
 import ./carousel { Animal, Beat, Carousel, Mark, Pace, Tune, reach, track_size }
 import ./clue { Clue }
 import ./command { Name }
+import ./computer
 import ./dice { Dice }
+import ./player { PlayerName, is_computer }
 import ./scramble { Claimant, Scramble, none_shared }
 
 part alike
@@ -12,7 +14,7 @@ part alike
 // What only one player may know. `choices` is empty until they've made a list.
 pub data Hand { clue: Clue, choices: List<Animal> = [], pace: Pace = :steady }
 
-pub type Walker { pub readonly name: Name, pub readonly start: Mark, hand: Hand }
+pub type Walker { pub readonly name: PlayerName, pub readonly start: Mark, hand: Hand }
 
 pub fn Walker.has_chosen(self) -> Bool { not @hand.choices.is_empty() }
 
@@ -37,39 +39,49 @@ pub type Round {
     every animal in walker.hand.choices { @animals.has(animal) }
   }
 
-// Picks the stopping beat, lays out the round and gives each player a clue.
-pub fn deal(edit dice: Dice, tune: Tune, players: [Name], animals: [Animal]) -> Round {
+// Picks the stopping beat, lays out the round and gives each player a clue. Computers choose at
+// once.
+pub fn deal(edit dice: Dice, tune: Tune, players: [PlayerName], animals: [Animal]) -> Round {
   proved require players.all_distinct(name => name)
   claim result.walkers.size == players.size and result.animals == animals
   claim every walker in result.walkers { players.has(walker.name) }
   claim is_permutation(result.walkers.map(walker => walker.name), players)
 
-  // All that's public comes from the open dice, and nobody has a list or a pace yet.
+  // All that's public comes from the open dice, and no person has a list or a pace yet.
   claim result.layout() == layout_from(old dice.open, tune, players) and result.is_fresh()
 
   stop: Beat = dice.secret.between(tune.first_beat, tune.last_beat())
   Layout { carousel, spots } = lay_out(edit dice.open, tune, players)
+  picture = Picture { carousel, animals, spots, max_choices: max_choices_among(animals) }
   var walkers = List<Walker>()
   for place, spot in spots {
     invariant walkers.map(walker => walker.name) == spots[..place].map(each => each.name)
     invariant every at, walker in walkers {
       walker.name == spots[at].name
         and walker.start == spots[at].start
-        and walker.hand.choices.is_empty()
-        and walker.hand.pace == :steady
+        and walker.hand == first_hand(picture, at, walker.hand.clue)
     }
 
-    hand = Hand { clue: clue.draw(edit dice.secret, tune, stop) }
+    hand = first_hand(picture, place, clue.draw(edit dice.secret, tune, stop))
     walkers.push(Walker { name: spot.name, start: spot.start, hand })
   }
 
   Round { carousel, animals, walkers, stop }
 }
 
+// The hand that the player in this place starts with.
+fn first_hand(picture: Picture, place: Size, own_clue: Clue) -> Hand {
+  if is_computer(picture.spots[place].name) {
+    computer.choose(picture, place, own_clue)
+  } else {
+    Hand { clue: own_clue }
+  }
+}
+
 pub data Layout { carousel: Carousel, spots: List<Spot> }
 
 // Turns the rings, and spaces the players evenly round the path in a random order.
-fn lay_out(edit rng: Rng, tune: Tune, players: [Name]) -> Layout {
+fn lay_out(edit rng: Rng, tune: Tune, players: [PlayerName]) -> Layout {
   claim result.carousel.tune == tune
     and is_permutation(result.spots.map(spot => spot.name), players)
 
@@ -87,14 +99,16 @@ fn lay_out(edit rng: Rng, tune: Tune, players: [Name]) -> Layout {
   Layout { carousel: Carousel { tune, turns }, spots }
 }
 
+pub fn Round.max_choices(self) -> Size { max_choices_among(@animals) }
+
 // A list that could name every animal would make the clues useless (see NOTES.md).
-pub fn Round.max_choices(self) -> Size {
-  if @animals.size > 4 { 3 } else { min(@animals.size, 2) }
+fn max_choices_among(animals: [Animal]) -> Size {
+  if animals.size > 4 { 3 } else { min(animals.size, 2) }
 }
 
 // What everyone may see of a round. `spots` is in the order of the walkers.
 pub data Picture { carousel: Carousel, animals: List<Animal>, spots: List<Spot>, max_choices: Size }
-pub data Spot { name: Name, start: Mark }
+pub data Spot { name: PlayerName, start: Mark }
 
 pub fn Round.picture(self) -> Picture {
   spots = @walkers.map(walker => Spot { name: walker.name, start: walker.start })
@@ -117,13 +131,13 @@ pub fn Picture.cell(self, place: Size, pace: Pace, animal: Animal, beat: Beat) -
   }
 }
 
-pub fn Round.place_of(self, name: Name) -> Size? {
+pub fn Round.place_of(self, name: PlayerName) -> Size? {
   @walkers.find_where(walker => walker.name == name)
 }
 
-pub fn Round.hand_of(self, name: Name) -> Hand? { @walkers[try @place_of(name)].hand }
+pub fn Round.hand_of(self, name: PlayerName) -> Hand? { @walkers[try @place_of(name)].hand }
 
-pub fn Round.has_chosen(self, name: Name) -> Bool {
+pub fn Round.has_chosen(self, name: PlayerName) -> Bool {
   @walkers.any(walker => walker.name == name and walker.has_chosen())
 }
 
@@ -145,7 +159,7 @@ pub fn Round.choose(edit self, name: Name, choices: [Animal], pace: Pace = :stea
     @hand_of(name) is some(hand) and hand.choices == choices and hand.pace == pace
   }
 
-  claim every other: Name {
+  claim every other: PlayerName {
     if other != name { @hand_of(other) == (old self).hand_of(other) }
   }
 
@@ -182,7 +196,7 @@ pub fn Round.withdraw(edit self, name: Name) {
 // All that comes out when the music stops. Its lists are in the order of the round's walkers.
 pub data Ending {
   beat: Beat,
-  names: List<Name>,
+  names: List<PlayerName>,
   paces: List<Pace>,
   claimants: List<Claimant>,
   scramble: Scramble,
@@ -248,17 +262,17 @@ pub fn Ending.is_seatless(self) -> Bool {
 }
 
 // The names of those who got a seat, or of those who didn't.
-pub fn Ending.seated(self) -> List<Name> { @names_where(is_seated: true) }
-pub fn Ending.standing(self) -> List<Name> { @names_where(is_seated: false) }
+pub fn Ending.seated(self) -> List<PlayerName> { @names_where(is_seated: true) }
+pub fn Ending.standing(self) -> List<PlayerName> { @names_where(is_seated: false) }
 
-fn Ending.names_where(self, is_seated: Bool) -> List<Name> {
-  claim every name: Name {
+fn Ending.names_where(self, is_seated: Bool) -> List<PlayerName> {
+  claim every name: PlayerName {
     result.has(name) == any place in 0..@names.size {
       @names[place] == name and (@scramble.seats[place] is not none) == is_seated
     }
   }
 
-  var names = List<Name>()
+  var names = List<PlayerName>()
   for place, name in @names {
     if (@scramble.seats[place] is not none) == is_seated { names.push(name) }
   }

@@ -1,7 +1,8 @@
 import random
+import ./referee
 import ./screen
 
-const four: List<Name> = ["ann", "bob", "cy", "dee"]
+const four: List<PlayerName> = ["ann", "bob", "cy", "dee"]
 
 fn dealt(seed: Int) -> Round {
   var dice = Dice.seeded(seed)
@@ -109,4 +110,42 @@ test "a player's screen shows nothing of the stop or of the others' hands" (seed
     expect screen.board(other.picture()) == screen.board(round.picture())
     expect screen.chart(other, own.name) == screen.chart(round, own.name)
   }
+}
+
+type AnimalCount = Int where 1 <= it <= 9
+
+// Ann and some computers, with any of the animals.
+fn dealt_with_computers(take dice: Dice, tune: Tune, count: AnimalCount) -> Round {
+  animals = dice.open.sample(Animal.all, count)
+  deal(edit dice, tune, player.with_computers(["ann"], count + 1), animals)
+}
+
+test "each computer has chosen at the deal, just as the referee would from its clue" (
+  seed: Int,
+  tune: Tune,
+  count: AnimalCount,
+) {
+  round = dealt_with_computers(Dice.seeded(seed), tune, count)
+  expect not round.has_chosen("ann")
+  for walker in round.walkers.filter(walker => walker.name != "ann") {
+    seen = "{screen.board(round.picture())}\nYour clue: {walker.hand.clue.sentence()}"
+    play = referee.computer_play(seen, walker.name)
+    expect walker.hand.choices.map(animal => Text(animal.name)) == play.choices
+    expect walker.hand.pace.speed == play.pace
+  }
+}
+
+test "a computer with one picture and one clue plays the same, whenever the music is to stop" {
+  var hands = Map<(Text, Text), Hand>(), stops = Set<Beat>()
+  for secret in 0..200 {
+    dice = Dice { open: random.new(1), secret: random.new(secret) }
+    round = dealt_with_computers(dice, :galop, 5)
+    stops.add(round.stop)
+    for walker in round.walkers {
+      key = (Text(walker.name), walker.hand.clue.sentence())
+      expect hands.get_or_insert(key, walker.hand) == walker.hand
+    }
+  }
+
+  expect stops.size == 8 and hands.size < 200
 }

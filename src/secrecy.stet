@@ -186,9 +186,9 @@ spec fn Twins.are_alike(self) -> Bool { are_alike(@one, @other, @viewer) }
 spec fn Twins.have_same_clue(self) -> Bool { @one.clue_of(@viewer) == @other.clue_of(@viewer) }
 
 fn Twins.end_game(edit self) {
-  winner = (@one.game else return).still_in.first()
-  @one.end_game(winner)
-  @other.end_game(winner)
+  winners = (@one.game else return).still_in
+  @one.end_game(winners)
+  @other.end_game(winners)
 }
 
 fn Twins.gather(edit self, now: MonotonicTime) {
