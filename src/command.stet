@@ -1,5 +1,6 @@
 // What a player may type.
 import ./carousel { Animal, Pace, Tune }
+import ./game { GameSize, min_players }
 
 pub const max_name_size = 12
 
@@ -16,10 +17,11 @@ pub fn parse_name(line: [u8]) -> Name? { Name.of(line.utf8_lossy().trim().lower_
 
 // A Request is for the hall, and the connection deals with the other commands itself.
 pub type Command = request(Request) | help | quit
-pub type Request = who | look | ready | try_for(List<Animal>, Pace) | vote(Tune)
+pub type Request = who | look | ready | fill(GameSize) | try_for(List<Animal>, Pace) | vote(Tune)
 
 pub table Mistake | advice: Str {
   unknown_command | "That isn't a command. Type `help` to see them."
+  bad_size        | "Name a size from 4 to 10, as in: fill 6"
   no_animals      | "Name your animals, best first, as in: try lion swan"
   unknown_animal  | "There's no such animal."
   two_paces       | "You can only walk at one pace."
@@ -33,6 +35,9 @@ pub fn parse(line: [u8]) -> Command fails Mistake {
     ["who"] => :request(:who)
     ["look"] => :request(:look)
     ["ready"] => :request(:ready)
+    ["fill"] => :request(:fill(min_players))
+    ["fill", word] => :request(:fill(parse_size(word) else fail Mistake.bad_size))
+    ["fill", ..] => fail Mistake.bad_size
     ["try", ..] => :request(parse_try(words[1..]))
     ["vote", word] => :request(:vote(parse_tune(word)))
     ["vote", ..] => fail Mistake.unknown_tune
@@ -41,6 +46,8 @@ pub fn parse(line: [u8]) -> Command fails Mistake {
     else => fail Mistake.unknown_command
   }
 }
+
+fn parse_size(word: Str) -> GameSize? { GameSize.of(try word.bytes.parse_digits(10)) }
 
 // A pace may stand anywhere among the animals. It's spelled out, since `s` and `f` are animals.
 fn parse_try(words: [Str]) -> Request fails Mistake {
@@ -64,6 +71,9 @@ expect parse_name(" Ann2 ") == "ann2"
 expect parse_name(each("", "2nd", "ann lee", "abcdefghijklm", "a\rb", "zoë")) is none
 expect parse(" WHO ") == :request(:who)
 expect parse("who me") fails :unknown_command
+expect parse(each("fill", "FILL 4")) == :request(:fill(4))
+expect parse("fill 10") == :request(:fill(10))
+expect parse("fill {each("3", "11", "six", "5 6", "+5", "5.0", "9".repeat(30))}") fails :bad_size
 expect parse("try Lion, s ele") == :request(:try_for([:lion, :swan, :elephant], :steady))
 expect parse(each("try f fast", "try fast f")) == :request(:try_for([:frog], :fast))
 expect parse("try slow lion fast") fails :two_paces

@@ -11,6 +11,8 @@ pub const min_players = 4
 pub const max_players = 10
 pub const max_seatless_rounds = 4  // This many in a row call a game off.
 
+pub type GameSize = Int where min_players <= it <= max_players
+
 pub type Game {
   pub readonly players: List<PlayerName>,   // all who started, unless they've disconnected
   pub readonly still_in: List<PlayerName>,  // those of them who aren't out

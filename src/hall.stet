@@ -4,7 +4,7 @@ import ./carousel { Animal, Pace, Tune }
 import ./clue { Clue }
 import ./command { Name, Request }
 import ./dice { Dice }
-import ./game { Changeover, Game, max_players, min_players }
+import ./game { Changeover, Game, GameSize, max_players, min_players }
 import ./player { PlayerName, is_computer }
 import ./round { Round }
 import ./screen
@@ -19,15 +19,18 @@ pub data Timing { gathering: Duration, choosing: Duration, pause: Duration }
 pub data Letter { to: Name, text: Text }
 pub type JoinRefusal = name_taken | hall_full
 
+// A guest in line. They have a `game_size` if they've asked for computers.
+data Entrant { name: Name, game_size: GameSize? = none }
+
 pub type Hall {
   timing: Timing,
   guests: List<Name> = [],
-  line: List<Name> = [],  // those who are ready for the next game, in the order they said so
+  line: List<Entrant> = [],  // those who are ready for the next game, in the order they said so
   game: Game? = none,
   pub readonly deadline: MonotonicTime? = none,  // when `advance` next has something to do
   mail: List<Letter> = [],
 }
-  claim @guests.all_distinct(name => name) and @line.all_distinct(name => name)
+  claim @guests.all_distinct(name => name) and @line.all_distinct(entrant => entrant.name)
 
 pub fn Hall.new(timing: Timing) -> Hall { Hall { timing } }
 
@@ -50,9 +53,11 @@ spec fn Hall.spares_players(self, earlier: Hall, actor: Name) -> Bool {
   }
 }
 
-// Everyone but the actor keeps their place in line, their place in the game and their hand.
+// Everyone but the actor keeps their place and request in line, their place in the game and their
+// hand.
 spec fn Hall.leaves_others_alone(self, earlier: Hall, actor: Name) -> Bool {
-  @line.filter(name => name != actor) == earlier.line.filter(name => name != actor)
+  @line.filter(entrant => entrant.name != actor)
+      == earlier.line.filter(entrant => entrant.name != actor)
     and every other: PlayerName {
       if other != actor {
         @game?.still_in.has(other) == earlier.game?.still_in.has(other)
@@ -79,7 +84,7 @@ pub fn Hall.leave(edit self, name: Name) {
   claim @spares_players(old self, name) and @leaves_others_alone(old self, name)
 
   @guests.retain(guest => guest != name)
-  @line.retain(guest => guest != name)
+  @line.retain(entrant => entrant.name != name)
   @tell_news_of(name, "{name} leaves.")
   if edit @game is some(current) { current.withdraw(name) }
 }
@@ -89,8 +94,8 @@ pub fn Hall.handle(edit self, name: Name, request: Request, now: MonotonicTime) 
   claim @spares_players(old self, name) and @leaves_others_alone(old self, name)
 
   // Anyone who isn't in a game can get in line, at the back.
-  claim if request is :ready and not @is_playing(name) and not (old @line).has(name) {
-    @line == old @line + [name]
+  claim if request is :ready and not @is_playing(name) and not (old self).is_in_line(name) {
+    @line == old @line + [Entrant { name }]
   }
 
   // A player's latest good list is the one that the round holds.
@@ -104,17 +109,21 @@ pub fn Hall.handle(edit self, name: Name, request: Request, now: MonotonicTime) 
     :who => @who(name)
     :look => @look(name, now)
     :ready => @ready(name)
+    :fill(size) => @fill(name, size)
     :try_for(choices, pace) => @choose(name, choices, pace)
     :vote(tune) => @vote(name, tune)
   }
 }
 
 fn Hall.who(edit self, name: Name) {
-  @tell(name, "Here: {@guests.map(guest => "{guest}{@status(guest)}").join(", ")}.")
+  computers = @game?.players.filter(is_computer) else []
+  entries = @guests.map(guest => "{guest}{@status(guest)}")
+    + computers.map(computer => "{computer}{@status(computer)}")
+  @tell(name, "Here: {entries.join(", ")}.")
 }
 
-fn Hall.status(self, name: Name) -> Str {
-  if @line.has(name) { return " (ready)" }
+fn Hall.status(self, name: PlayerName) -> Str {
+  if @is_in_line(name) { return " (ready)" }
   current = @game else return ""
   if current.still_in.has(name) {
     " (playing)"
@@ -139,10 +148,36 @@ fn Hall.is_playing(self, name: Name) -> Bool {
   @game is some(current) and current.still_in.has(name)
 }
 
+fn Hall.is_in_line(self, name: PlayerName) -> Bool { @line.any(entrant => entrant.name == name) }
+
+fn Hall.has_enough_in_line(self) -> Bool {
+  @line.size >= min_players or @line.any(entrant => entrant.game_size is not none)
+}
+
+const still_playing = "! You're still in this game."
+
 fn Hall.ready(edit self, name: Name) {
-  if @is_playing(name) { return @tell(name, "! You're still in this game.") }
-  if @line.has(name) { return @tell(name, "! You're already in line.") }
-  @line.push(name)
+  if @is_playing(name) { return @tell(name, still_playing) }
+  if @is_in_line(name) { return @tell(name, "! You're already in line.") }
+  @get_in_line(name)
+}
+
+fn Hall.fill(edit self, name: Name, size: GameSize) {
+  if @is_playing(name) { return @tell(name, still_playing) }
+  if not @is_in_line(name) { @get_in_line(name) }
+  place = @line.find_where(entrant => entrant.name == name) else panic("they aren't in line")
+  had_asked = @line[place].game_size is not none
+  @line[place].game_size = size
+  @tell(name, "You ask for a game of {size}, with computers in the empty places.")
+  if not had_asked {
+    @tell_news_of(name, "{name} asks for computer players.", skipped: name)
+  }
+}
+
+fn Hall.get_in_line(edit self, name: Name) {
+  proved require not @is_in_line(name)
+
+  @line.push(Entrant { name })
   news = "{name} is ready for the next game ({@line.size} in line, {min_players} needed)."
   @tell_news_of(name, news)
 }
@@ -195,19 +230,21 @@ fn Hall.tell_everyone(edit self, text: Str) {
 }
 
 // Those who are in a game only hear of each other, so that nobody else can scroll their clues away.
-fn Hall.tell_news_of(edit self, subject: Name, text: Str) {
+fn Hall.tell_news_of(edit self, subject: Name, text: Str, skipped: Name? = none) {
   claim identical(self, Hall { ..old self, mail: @mail })
   claim every guest: Name {
     texts_for(guest, @mail)
-      == if @guests.has(guest) and (@is_playing(subject) or not @is_playing(guest)) {
-        texts_for(guest, old @mail) + [Text(text)]
-      } else {
-        texts_for(guest, old @mail)
-      }
+      == if @guests.has(guest)
+          and guest != skipped
+          and (@is_playing(subject) or not @is_playing(guest)) {
+            texts_for(guest, old @mail) + [Text(text)]
+          } else {
+            texts_for(guest, old @mail)
+          }
   }
 
   for guest in copy @guests {
-    if @is_playing(subject) or not @is_playing(guest) { @tell(guest, text) }
+    if guest != skipped and (@is_playing(subject) or not @is_playing(guest)) { @tell(guest, text) }
   }
 }
 

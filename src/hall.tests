@@ -144,7 +144,7 @@ test "until the music stops, others hear the same whatever a player lists" (seed
 }
 
 // Visits are rationed, so this limits how much one address can have the others sent.
-test "a visit sends another guest five lines at most, however much the visitor types" (
+test "a visit sends another guest five lines at most, or six with `fill`, however much is typed" (
   requests: List<Request>,
 ) {
   var fair = fair_with(1, guests: 11, ready: each(0, 3, 4, 10))
@@ -157,7 +157,8 @@ test "a visit sends another guest five lines at most, however much the visitor t
 
   fair.hall.leave("eve")
   fair.catch_up()
-  for number in 0..11 { expect fair.read(guest(number)).lines().size <= 5 }
+  limit = if requests.any(request => request is :fill(_)) { 6 } else { 5 }
+  for number in 0..11 { expect fair.read(guest(number)).lines().size <= limit }
 }
 
 const four: List<Name> = ["ann", "bob", "cy", "dee"]
@@ -285,6 +286,102 @@ test "those in line play once a game is called off, and their count starts from 
   fair.miss_three_rounds()
 }
 
+// These guests are here, and have read their greetings.
+fn fair_of(seed: Int, names: [Name]) -> Fair {
+  var fair = Fair(seed)
+  for name in names {
+    fair.hall.join(name) catch _ { panic("couldn't join") }
+  }
+
+  fair.catch_up()
+  fair.heard = Map()
+  fair
+}
+
+fn asked_for(size: Int) -> Text {
+  "You ask for a game of {size}, with computers in the empty places.\n"
+}
+
+test "computers bring a game up to the largest size that its people last asked for" {
+  var fair = fair_of(1, four)
+  fair.ask("ann", :fill(9))
+  ready = "ann is ready for the next game (1 in line, 4 needed).\n"
+  starts = "The game starts in 30 seconds. Type `ready` to be in it.\n"
+  expect fair.read("ann") == "{ready}{asked_for(9)}{starts}"
+  for name in four[1..] {
+    expect fair.read(name) == "{ready}ann asks for computer players.\n{starts}"
+  }
+
+  fair.ask("ann", :fill(5))
+  expect fair.read("ann") == asked_for(5) and fair.heard.is_empty()
+  fair.ask("bob", :fill(6))
+  _ = fair.read("cy")
+  fair.ask("cy", :ready)
+  expect fair.read("cy") == "cy is ready for the next game (3 in line, 4 needed).\n"
+
+  fair.wait(29s)
+  expect fair.hall.game is none
+  fair.wait(1s)
+  expect fair.game().players == ["ann", "bob", "cy", "bot-ada", "bot-ben", "bot-col"]
+  expect fair.game().animals.size == 5
+  watched = fair.read("dee")
+  expect watched.contains("=== Round 1 ===") and not watched.contains("clue")
+}
+
+test "`fill` keeps my place in line, and a later `ready` keeps my request" {
+  var fair = fair_of(1, four)
+  for name in four[..2] { fair.ask(name, :ready) }
+  fair.heard = Map()
+  fair.ask("ann", :fill(5))
+  expect fair.read("ann").starts_with(asked_for(5))
+  expect fair.read("bob").starts_with("ann asks for computer players.\n")
+  fair.ask("ann", :ready)
+  expect fair.read("ann") == "! You're already in line.\n"
+  fair.wait(30s)
+  expect fair.game().players == ["ann", "bob", "bot-ada", "bot-ben", "bot-col"]
+}
+
+test "a request lapses when its guest leaves" {
+  var fair = fair_of(1, four[..3])
+  fair.ask("bob", :ready)
+  fair.ask("ann", :fill(4))
+  fair.wait(10s)
+  fair.hall.leave("ann")
+  fair.catch_up()
+  for name in four[1..3] {
+    expect fair.read(name).ends_with("ann leaves.\nThe game is on hold for want of players.\n")
+  }
+
+  fair.line_up(["ann"])
+  fair.wait(1h)
+  expect fair.hall.game is none and fair.hall.deadline is none
+}
+
+test "people in line come before computers, and the eleventh's request waits with them" {
+  var fair = fair_with_four()
+  for number in 0..11 {
+    fair.hall.join(guest(number))
+    fair.ask(guest(number), match number {
+      0 => :fill(10)
+      10 => :fill(5)
+      else => :ready
+    })
+  }
+
+  for name in four { expect not fair.read(name).contains("guest") }
+  fair.wait(60s)
+  expect fair.game().players == List.filled_by(10, guest)
+  fair.wait(60s)
+  fair.wait(30s)
+  expect fair.game().players == ["guest10", "bot-ada", "bot-ben", "bot-col", "bot-dot"]
+}
+
+test "asking for a small game keeps nobody out of it" {
+  var fair = fair_with(1, guests: 6, ready: 5)
+  fair.ask(guest(5), :fill(4))
+  expect fair.game().players == List.filled_by(6, guest)
+}
+
 type GuestNumber = Int where 0 <= it < 12
 type Seconds = Int where 0 <= it <= 60
 type Event = come_or_go(GuestNumber) | ask(GuestNumber, Request) | all_choose | wait(Seconds)
@@ -296,7 +393,7 @@ fn Fair.apply(edit self, event: Event) {
     :ask(number, request) => if @hall.guests.has(guest(number)) { @ask(guest(number), request) }
     :all_choose => {
       playing = copy (@hall.game?.round else return)
-      for walker in playing.walkers {
+      for walker in playing.walkers.filter(walker => not is_computer(walker.name)) {
         choices = @dice.open.sample(playing.animals, playing.max_choices())
         @ask(walker.name, :try_for(choices, :steady))
       }
@@ -315,16 +412,19 @@ test "whatever guests do, the hall never gets stuck" (
   var fair = fair_with(seed, guests: 11, ready)
   for event in events {
     fair.apply(event)
-    expect fair.hall.line.all(name => fair.hall.guests.has(name))
+    expect fair.hall.line.all(entrant => fair.hall.guests.has(entrant.name))
     if fair.hall.game is some(current) {
-      expect current.players.all(name => fair.hall.guests.has(name))
+      expect current.players.all(name => is_computer(name) or fair.hall.guests.has(name))
       expect Set.of(current.players).size == current.players.size
-      expect not current.still_in.any(name => fair.hall.line.has(name))
+      expect not current.still_in.any(name => fair.hall.is_in_line(name))
       expect fair.hall.deadline is some(time) and fair.now < time <= fair.now + 60s
     }
   }
 
   // If they all fall silent, this game ends, and so does any that they were in line for.
-  for _ in 0..10 { fair.wait(60s) }
+  // Computers may miss, and add three replays with their breaks to each of two games.
+  has_fill = events.any(event => event is :ask(_, :fill(_)))
+  for _ in 0..if has_fill { 10 + 2 * 6 } else { 10 } { fair.wait(60s) }
   expect fair.hall.game is none and fair.hall.line.size < 4
+  expect fair.hall.line.all(entrant => entrant.game_size is none)
 }

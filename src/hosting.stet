@@ -51,12 +51,12 @@ fn Hall.is_past_deadline(self, now: MonotonicTime) -> Bool {
 
 // Once there are enough players, waits a while for any other guests to get in line.
 fn Hall.gather(edit self, now: MonotonicTime, edit dice: Dice) {
-  if @line.size < min_players {
+  if not @has_enough_in_line() {
     if @deadline.take() is not none { @tell_everyone("The game is on hold for want of players.") }
   } else if @line.size >= min(@guests.size, max_players) or @is_past_deadline(now) {
-    players = copy @line.first_items(max_players)
-    @line.remove_range(0, players.size)
-    @game = game.start(edit dice, player.with_computers(players, min_players))
+    entrants = copy @line.first_items(max_players)
+    @line.remove_range(0, entrants.size)
+    @game = game.start(edit dice, players_for(entrants))
     @announce_round(now)
   } else if @deadline is none {
     @deadline = now + @timing.gathering
@@ -64,6 +64,12 @@ fn Hall.gather(edit self, now: MonotonicTime, edit dice: Dice) {
       "The game starts in {screen.seconds(@timing.gathering)}. Type `ready` to be in it."
     )
   }
+}
+
+// Computers bring a game up to the largest size that any of its people asked for.
+fn players_for(entrants: [Entrant]) -> List<PlayerName> {
+  size = entrants.filter_map(entrant => entrant.game_size).max() else entrants.size
+  player.with_computers(entrants.map(entrant => entrant.name), size)
 }
 
 fn Hall.start_round(edit self, now: MonotonicTime, edit dice: Dice) {

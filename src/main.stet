@@ -25,7 +25,7 @@ type Wait = Duration where it > 0s
 
 data Options is cli.Cli {
   listen: net.Address,    // where players connect
-  gathering: Wait = 30s,  // how long to wait for more players once four are ready
+  gathering: Wait = 30s,  // how long to wait for more players once there are enough
   choosing: Wait = 60s,   // how long players have to make their lists
   pause: Wait = 15s,      // how long the break between rounds lasts
 }

@@ -62,7 +62,7 @@ pub fn asking_keeps_secrets(
     :look => look_in_both(edit one, edit other, viewer, name, now)
     :try_for(choices, pace) =>
       list_in_both(edit one, edit other, viewer, name, Plan { choices, pace }, now)
-    :who | :ready | :vote(_) => {
+    :who | :ready | :fill(_) | :vote(_) => {
       one.handle(name, request, now)
       other.handle(name, request, now)
     }
