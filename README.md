@@ -7,9 +7,9 @@ few. Its three rings turn at different speeds, and nobody knows just when the mu
     tmp/main --listen 127.0.0.1:9000
 
 Each player connects with any line-by-line client, such as `nc 127.0.0.1 9000`, and types a name
-and then `ready`. Listen on `0.0.0.0:9000` to let other machines in. `--choosing 60s`, `--pause 15s`
-and `--gathering 30s` set the time for a round, for the break after it, and for more players to
-get ready. Nothing is saved.
+and then `ready`, or `fill` to play with computers. Listen on `0.0.0.0:9000` to let other machines
+in. `--choosing 60s`, `--pause 15s` and `--gathering 30s` set the time for a round, for the break
+after it, and for more players to get ready. Nothing is saved.
 
 Before you open the server to strangers, know that one address may hold every place in the hall or
 in a game, since a party can share one. And although each address can only come in so often, someone
@@ -42,6 +42,17 @@ Whoever is left standing is out, and helps choose the next tune, as in `vote tan
 taken away for each of them, and the last rider wins. If somebody had a list but nobody got a seat,
 the round is replayed, though the fourth such round in a row calls the game off. The other commands
 are `look`, `who`, `help` and `quit`.
+
+## Playing with computers
+`fill 6` gets you in line and asks for a game of six, with computers in the empty places. The size
+is 4 to 10, and `fill` alone means 4. One request is enough for a game, so you can practise alone.
+People come first: up to ten in line play, and computers only bring the game up to the largest size
+that any of them asked for.
+
+Computers have names such as bot-ada, and play by your rules, but never vote. Each has a clue and a
+chart of its own, and knows nothing more. It scores 2 for a starred cell and 1 for any other within
+reach, and plays the pace and the list with the highest total. With the chart above, that's
+`try bear camel slow`. Once only computers are still in, they've won.
 
 ## What's proved
 **Seats.** These are about the result of a round, for the lists and paces that it holds.
@@ -109,6 +120,7 @@ a reply takes, and they trust the system's random numbers.
 
 ## The code
 The rules are in src/carousel.stet, scramble.stet, clue.stet, round.stet and game.stet, and take
-their chance from dice.stet. hall.stet and hosting.stet run games for whoever is connected, with the
-words from screen.stet. None of those does any input or output, which is left to talk.stet and
-state.stet. alike.stet and secrecy.stet hold only proofs.
+their chance from dice.stet. player.stet names the computers, and computer.stet plays for them.
+hall.stet and hosting.stet run games for whoever is connected, with the words from screen.stet. None
+of those does any input or output, which is left to talk.stet and state.stet. alike.stet and
+secrecy.stet hold only proofs.

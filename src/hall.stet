@@ -160,6 +160,9 @@ fn Hall.ready(edit self, name: Name) {
   if @is_playing(name) { return @tell(name, still_playing) }
   if @is_in_line(name) { return @tell(name, "! You're already in line.") }
   @get_in_line(name)
+  if not @has_enough_in_line() {
+    @tell(name, "Type `fill` to have computers take the empty places.")
+  }
 }
 
 fn Hall.fill(edit self, name: Name, size: GameSize) {

@@ -298,6 +298,18 @@ fn fair_of(seed: Int, names: [Name]) -> Fair {
   fair
 }
 
+const hint = "Type `fill` to have computers take the empty places.\n"
+
+test "the first three to get in line are each told about `fill`, once" {
+  var fair = fair_of(1, four + ["wes"])
+  for place, name in four {
+    for _ in 0..2 { fair.ask(name, :ready) }
+    for other in four + ["wes"] {
+      expect fair.read(other).count(hint) == Int(other == name and place < 3)
+    }
+  }
+}
+
 fn asked_for(size: Int) -> Text {
   "You ask for a game of {size}, with computers in the empty places.\n"
 }
@@ -353,6 +365,7 @@ test "a request lapses when its guest leaves" {
   }
 
   fair.line_up(["ann"])
+  expect fair.read("ann").ends_with("(2 in line, 4 needed).\n{hint}")
   fair.wait(1h)
   expect fair.hall.game is none and fair.hall.deadline is none
 }

@@ -6,6 +6,7 @@ import server/scenarios { checkpoint, close, kill, send_sigterm, start, wait, wr
 import ./referee { Play, Ruling }
 
 const welcome = "Welcome to Carousel Musical Chairs! What's your name?\n"
+const hint = "Type `fill` to have computers take the empty places.\n"
 
 fn with_server(scenario: fn()) {
   scenarios.run(main, settings: ["--listen", "127.0.0.1:8090"], scenario)
@@ -168,7 +169,7 @@ test "a guest who falls too far behind is told so, and disconnected" with scenar
     while news_size < 100_000 {
       for name in four { _ = write_bytes(name, "ready\n", 0s) }
       for name in four[1..] { _ = receive(name) }
-      news_size += receive("ann").size
+      news_size += receive("ann").replace(hint, "").size  // The hint isn't sent to the others.
     }
 
     expect checkpoint().at - since.at < 55_000
@@ -298,7 +299,8 @@ test "a latecomer can read the rules and watch the game" with scenarios {
 test "someone who is alone can play three computers at once" with scenarios {
   with_server(() => {
     join("ann")
-    expect send("ann", "ready\n") == "ann is ready for the next game (1 in line, 4 needed).\n"
+    expect send("ann", "ready\n") == "ann is ready for the next game (1 in line, 4 needed).\n{hint}"
+    expect send("ann", "help\n").contains("\n  fill 6 ")
     for size in ["3", "11", "six", "5 6"] {
       expect send("ann", "fill {size}\n") == "! Name a size from 4 to 10, as in: fill 6\n"
     }

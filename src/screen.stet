@@ -15,6 +15,8 @@ pub fn help() -> Text {
     than the outer, and the inner ring is two.
     Whoever is left standing is out, and votes on the tunes. The last rider wins.
       ready          get in line for the next game
+      fill 6         the same, with computers in the empty places of a game of
+                     4 to 10 (`fill` alone means 4)
       try lion swan  list your animals, best first (`try l s` will do)
       try lion fast  the same, at a `slow`, `steady` or `fast` pace
       vote tango     help choose the next tune, once you're out
