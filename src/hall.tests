@@ -395,6 +395,108 @@ test "asking for a small game keeps nobody out of it" {
   expect fair.game().players == List.filled_by(6, guest)
 }
 
+const computers_win = "The computers win the game! Type `ready` to play the next one.\n"
+
+test "computers beat someone who lists nothing, unless none of them gets a seat" {
+  var riders_seen = Set<Int>(), winners = Set<Text>()
+
+  // Three computers hardly ever all miss, but they do with the last of these seeds.
+  for seed in List.filled_by(400, seed => seed) + [1_306_902] {
+    var fair = fair_of(seed, ["ann"])
+    fair.ask("ann", :fill(4))
+    ending = (fair.game().round else panic("no round")).stop_music()
+    riders = ending.seated()
+    riders_seen.add(riders.size)
+    _ = fair.read("ann")
+    fair.wait(59s)
+    expect fair.heard.is_empty()
+    fair.wait(1s)
+    heard = fair.read("ann")
+    if riders.is_empty() {
+      expect heard.ends_with("ann just keeps walking.\n{replay}{next_round}")
+      fair.wait(15s)
+      expect fair.game().still_in.size == 4 and fair.game().seatless_rounds == 1
+      continue
+    }
+
+    var outcome: Text = computers_win
+    if riders is [winner] {
+      outcome = "{winner} wins the game! Type `ready` to play the next one.\n"
+      winners.add(winner)
+    }
+
+    expect heard.ends_with("\nOut: {ending.standing().join(", ")}.\n{outcome}")
+    fair.ask("ann", :who)
+    expect fair.read("ann") == "Here: ann.\n"
+    fair.wait(1h)
+    expect fair.heard.is_empty()
+  }
+
+  expect riders_seen == Set.of([0, 1, 2, 3]) and winners.has("bot-ben")
+}
+
+// Ann and bob have played round 1 of a game of six, and it put out only bob and bot-ada.
+fn fair_with_bob_out() -> Fair {
+  for seed in 0..1000 {
+    var fair = fair_of(seed, ["ann", "bob"])
+    fair.ask("ann", :fill(6))
+    fair.ask("bob", :ready)
+    fair.ask("ann", :try_for([:bear, :camel, :dragon], :steady))
+    fair.ask("bob", :try_for([:frog], :steady))
+    if fair.hall.game?.still_in == ["ann", "bot-ben", "bot-col", "bot-dot"] { return fair }
+  }
+
+  panic("no seed gives such a round")
+}
+
+test "only people vote, and the computers win as soon as the last person in leaves" {
+  var fair = fair_with_bob_out()
+  expect fair.read("bob").contains("vote tango") and not fair.read("ann").contains("vote")
+  expect fair.heard.is_empty()
+  fair.ask("bob", :vote(:galop))
+  fair.wait(15s)
+  expect fair.read("bob").contains("1 vote.\n\n=== Round 2 ===\nThe organ plays a wild galop")
+  expect fair.game().animals.size == 3
+
+  fair.ask("bob", :who)
+  expect fair.read("bob")
+    == "Here: ann (playing), bob (out), bot-ada (out), bot-ben (playing), "
+      + "bot-col (playing), bot-dot (playing).\n"
+
+  fair.hall.leave("ann")
+  fair.catch_up()
+  expect fair.read("bob") == "ann leaves.\n{computers_win}"
+}
+
+test "someone who is out can ask for the next game, which starts once the computers have won" {
+  var fair = fair_with_bob_out()
+  fair.heard = Map()
+  fair.ask("bob", :fill(5))
+  expect fair.read("ann") == ""
+  _ = fair.read("bob")
+  fair.hall.leave("ann")
+  fair.catch_up()
+  expect fair.read("bob").starts_with("ann leaves.\n{computers_win}\n=== Round 1 ===")
+  expect fair.game().still_in == ["bob", "bot-ada", "bot-ben", "bot-col", "bot-dot"]
+}
+
+test "a request lapses when its game starts" {
+  var fair = fair_of(1, ["ann"])
+  fair.ask("ann", :fill(10))
+  fair.wait(60s)
+  fair.ask("ann", :ready)
+  expect fair.hall.game is none and fair.read("ann").ends_with(hint)
+}
+
+test "a computer keeps its list when somebody leaves" (seed: Int) {
+  var fair = fair_of(seed, ["ann", "bob"])
+  for name in four[..2] { fair.ask(name, :fill(4)) }
+  hand = fair.game().round?.hand_of("bot-ada") else panic("bot-ada has no hand")
+  fair.hall.leave("bob")
+  fair.catch_up()
+  expect fair.game().round?.hand_of("bot-ada") == hand
+}
+
 type GuestNumber = Int where 0 <= it < 12
 type Seconds = Int where 0 <= it <= 60
 type Event = come_or_go(GuestNumber) | ask(GuestNumber, Request) | all_choose | wait(Seconds)
