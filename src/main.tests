@@ -3,7 +3,7 @@ import fake_net
 import random
 import tasks
 import server/scenarios { checkpoint, close, kill, send_sigterm, start, wait, write_bytes }
-import ./referee { Play, Ruling }
+import ./referee { Play, Ruling, is_computer }
 
 const welcome = "Welcome to Carousel Musical Chairs! What's your name?\n"
 const hint = "Type `fill` to have computers take the empty places.\n"
@@ -372,6 +372,7 @@ type Crowd {
   heard: Map<Text, Text> = Map(),
   ties: Int = 0,
   games_called_off: Int = 0,
+  winners: List<List<Text>> = [],  // of each game
 }
 
 fn Crowd.say(edit self, name: Str, line: Str) {
@@ -386,7 +387,7 @@ fn Crowd.collect(edit self) -> Map<Text, Text> {
 
 // Everyone sees the same picture, and only those who are in see more, even if they look again.
 fn check_screens(screens: Map<Text, Text>, still_in: [Text]) {
-  picture = picture_in(screens[still_in[0]])
+  picture = picture_in(screens.values()[0])
   expect referee.players_on(picture).sorted() == still_in.sorted()
   expect referee.animals_on(picture).size == still_in.size - 1
   for name, screen in screens {
@@ -413,7 +414,7 @@ fn Crowd.pick(edit self, screen: Str) -> (List<Text>, Int) {
   (@rng.sample(animals, if animals.size > 4 { 3 } else { 2 }), @rng.between(1, 3))
 }
 
-// Each player picks animals and a pace. Returns the referee's ruling, and what each guest heard
+// Each person picks animals and a pace. Returns the referee's ruling, and what each guest heard
 // after the music stopped.
 fn Crowd.play_round(
   edit self,
@@ -421,8 +422,9 @@ fn Crowd.play_round(
   players: [Text],
   seatless_before: Int,
 ) -> (Ruling, Map<Text, Text>) {
+  people = players.filter(name => not is_computer(name))
   var plays = List<Play>()
-  for name in players {
+  for name in people {
     (choices, pace) = @pick(screens[name])
     @say(name, "try {choices.join(" ")} {["slow", "steady", "fast"][pace - 1]}")
     plays.push(Play { name, screen: screens[name], choices, pace })
@@ -436,10 +438,14 @@ fn Crowd.play_round(
     // Until then, a guest hears their own plan, and of the others only that they've chosen.
     expect before.count("You'll walk") == Int(players.has(guest))
     news = before.lines().filter(line => not line.starts_with("You'll walk"))
-    expect news.join("\n") == players.map(name => "{name} has chosen.").join("\n")
+    expect news.join("\n") == people.map(name => "{name} has chosen.").join("\n")
   }
 
-  story = endings[players[0]]
+  story = endings[people[0]]
+  for name in players.filter(name => is_computer(name)) {
+    plays.push(referee.told_play(picture_in(screens[people[0]]), name, story))
+  }
+
   for _, ending in endings { expect without_ballot(ending) == without_ballot(story) }
   ruling = referee.check_round(plays, story, seatless_before)
   @ties += ruling.ties
@@ -465,21 +471,32 @@ fn Crowd.vote(edit self, out: [Text]) -> List<Text> {
   votes.values()
 }
 
-fn Crowd.play_game(edit self, players: [Text]) {
-  for name in players { @say(name, "ready") }
-  if players.size < 10 { wait(30s) }
+const computers: List<Text> = [
+  "bot-ada", "bot-ben", "bot-col", "bot-dot", "bot-eli", "bot-fay", "bot-gus", "bot-hal", "bot-ivy",
+]
+
+fn Crowd.play_game(edit self, people: [Text], empty_places: Size = 0) {
+  players = people + computers[..empty_places]
+  for name in people {
+    @say(name, if empty_places > 0 and name == people[0] { "fill {players.size}" } else { "ready" })
+  }
+
+  if people.size < 10 { wait(30s) }
   var screens = @collect(), still_in = copy players, seatless = 0
   loop {
     check_screens(screens, still_in)
     (ruling, endings) = @play_round(screens, still_in, seatless)
     still_in = ruling.still_in
     seatless = ruling.seatless
-    if still_in.size <= 1 {
+    if still_in.size <= 1 or still_in.all(name => is_computer(name)) {
+      @winners.push(still_in)
       @games_called_off += Int(still_in.is_empty())
       outcome = if still_in is [winner] {
         "{winner} wins the game!"
-      } else {
+      } else if still_in.is_empty() {
         "Nobody wins this game."
+      } else {
+        "The computers win the game!"
       }
 
       for _, ending in endings {
@@ -520,5 +537,22 @@ test "players who do their best to miss can't keep the carousel" with scenarios 
     for name in crowd.names { join(name) }
     for count in 4..=10 { crowd.play_game(crowd.rng.sample(crowd.names, count)) }
     expect crowd.games_called_off > 0
+  })
+}
+
+test "a referee finds no fault in games with computers" with scenarios {
+  set_time_limit(120s)
+  with_server(() => {
+    var crowd = Crowd { names: List.filled_by(10, number => "p{number}"), rng: random.new(1) }
+    for name in crowd.names { join(name) }
+    for size in 4..=10 {
+      for people in [1, size / 2, size - 1] {
+        crowd.play_game(crowd.rng.sample(crowd.names, people), empty_places: size - people)
+      }
+    }
+
+    expect crowd.winners.any(winners => winners.size > 1)
+    expect crowd.winners.any(winners => winners is [winner] and is_computer(winner))
+    expect crowd.winners.any(winners => winners is [winner] and not is_computer(winner))
   })
 }

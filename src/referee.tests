@@ -121,8 +121,8 @@ pub fn check_round(plays: [Play], story: Str, seatless_before: Int) -> Ruling {
 
   for play in plays {
     (first, last) = beats_of_tune(play.screen)
-    clue = after(play.screen, "Your clue: ").lines()[0]
-    expect first <= stop <= last and reads_as_true(clue, stop)
+    expect first <= stop <= last
+    expect is_computer(play.name) or open_beats(play.screen).has(stop)
     expect riders.all((animal, name) => name != play.name or play.choices.has(animal))
     check_tries(play, story, stop)
 
@@ -166,9 +166,25 @@ fn check_seatless(story: Str, seatless: Int) {
   expect story.count("called off") == Int(seatless >= 3)
 }
 
+pub fn is_computer(name: Str) -> Bool { name.starts_with("bot-") }
+
+// As much of a computer's play as the story tells. Nobody sees its clue, or choices it didn't need.
+pub fn told_play(picture: Str, name: Str, story: Str) -> Play {
+  choices = tries_of(name, story)
+    .flat_map(line => animal_names.filter(animal => line.contains(" the {animal} (")))
+  full_size = min(if animals_on(picture).size > 4 { 3 } else { 2 }, animals_on(picture).size)
+  expect choices.size == full_size or story.contains("\n{name} rides the ")
+  pace = 2 - story.count("{name} kept a slow pace") + story.count("{name} kept a fast pace")
+  Play { name, screen: picture, choices, pace }
+}
+
+fn tries_of(name: Str, story: Str) -> List<Str> {
+  story.lines().filter(line => line.starts_with("  {name} ") and line.contains("("))
+}
+
 // A player's tries are told in the order of their list, each with the right number of steps.
 fn check_tries(play: Play, story: Str, stop: Int) {
-  tries = story.lines().filter(line => line.starts_with("  {play.name} ") and line.contains("("))
+  tries = tries_of(play.name, story)
   expect 1 <= tries.size <= play.choices.size
   for at, line in tries {
     steps = rank(play.screen, play.name, play.pace, play.choices[at], stop).0

@@ -1,5 +1,6 @@
-// Plays a game of ten on the built server, with a full hall. One guest floods the server and never
-// reads. The program's path is in PROGRAM, and a free port is in PORT.
+// Plays a game of ten on the built server, with a full hall, and then one against nine computers.
+// One guest floods the server and never reads. The program's path is in PROGRAM, and a free port is
+// in PORT.
 import exec
 import net
 import settings
@@ -33,15 +34,24 @@ fn join(port: net.Port, name: Str) -> Client {
 // Follows the server's own example in each round, and returns the line that names the winner.
 fn play_to_the_end(edit client: Client) -> Text {
   loop {
-    line = client.await_line(["as in: try", "wins the game", "Nobody wins"])
+    line = client.await_line(["as in: try", "wins the game", "win the game", "Nobody wins"])
     client.send(line.cut_text("as in: ").1 else return line)
   }
+}
+
+// Returns the result, which every guest has to see.
+fn play_game(edit clients: List<Client>) -> Text {
+  tasks.each(edit clients, (_, client) => { client.result = play_to_the_end(edit client) })
+  results = clients.map(client => client.result)
+  if Set.of(results).size != 1 { panic("the guests didn't all see one result") }
+  results[0]
 }
 
 fn main() {
   program = Env.get("PROGRAM") else panic("PROGRAM isn't set")
   port = settings.port("PORT") else panic("PORT isn't set")
-  command = exec.any_program(program, ["--listen", "127.0.0.1:{port}", "--pause", "50ms"])
+  options: List<Text> = ["--listen", "127.0.0.1:{port}", "--pause", "50ms", "--gathering", "2s"]
+  command = exec.any_program(program, options)
   :started(server) = exec.start(command, exec.Start { output: :pipe, error: :inherit })
     else panic("the server didn't start")
   if Exec.stream(server, :output)?.next() is none { panic("the server didn't start") }
@@ -52,10 +62,13 @@ fn main() {
   flooder.send("{"x".repeat(10 << 20)}\n{"help\n".repeat(10_000)}")
 
   for client in clients[..10] { client.send("ready") }
-  tasks.each(edit clients, (_, client) => { client.result = play_to_the_end(edit client) })
-  results = clients.map(client => client.result)
-  if Set.of(results).size != 1 or not results[0].starts_with("guest") {
-    panic("the guests didn't all see one winner")
+  if not play_game(edit clients).starts_with("guest") { panic("no guest won") }
+
+  clients[0].send("fill 10")
+  _ = clients[0].await_line(["bot-ivy"])
+  result = play_game(edit clients)
+  if not ["guest0 wins", "bot-", "The computers win"].any(start => result.starts_with(start)) {
+    panic("no player won against the computers")
   }
 
   if exec.stop(server, :term, 10s) is not :exited(0) { panic("the server didn't stop cleanly") }
