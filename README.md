@@ -83,6 +83,15 @@ reach, and plays the pace and the list with the highest total. With the chart ab
   hall is told the time, it stops the music just if time is up or everyone has chosen, and ends a
   break whose time is up. It's told the time before it deals with any command.
 
+**Computers.**
+- A computer is dealt a full list, and its list and pace are worked out from the picture, its place
+  in it and its own clue alone. No guest's command, arrival or departure changes them.
+- `fill` joins the back of the line or keeps a guest's place, and replaces the size that they asked
+  for. It doesn't change anyone else's place or request, or the line at all for someone still in.
+- A game's players are the first ten in line, and then just enough computers to make up the largest
+  size that those people asked for. If it has a computer, everyone who was in line is in it.
+- Once the hall has been told the time, any game that's still on has a person still in it.
+
 **Floods.**
 - No command, arrival or departure of someone who isn't still in a game writes to anyone who is.
 - Nobody enters the hall unless the limit on visits has allowed it. A visit is counted against the
@@ -112,11 +121,15 @@ a reply takes, and they trust the system's random numbers.
   That includes the warning before a game is called off, and the line that says it has been.
   A referee that shares no code with the server judges whole games from what every guest sees,
   including ties, each cell of each chart, the "Out:" line, votes and the animals taken away.
+- That a computer's list and pace are the best by its chart. The referee works them out again from
+  the picture and the clue, and also judges games with computers. Their names, their place in `who`,
+  and what guests are told about `fill` and about the computers' win are only tested too.
 - That the draws are fair: the music may stop on any beat, a clue favors none of the beats that it
   leaves open, the clues owe nothing to the picture's generator, and two players get the same clue
   only by chance.
 - Starting a game from the line, waking up at a deadline, and players who act at once, fall silent,
-  stop reading or disconnect. test/run.stet plays the built server with a full hall.
+  stop reading or disconnect. test/run.stet plays the built server with a full hall, and with nine
+  computers.
 
 ## The code
 The rules are in src/carousel.stet, scramble.stet, clue.stet, round.stet and game.stet, and take

@@ -8,6 +8,12 @@ const paces: List<Pace> = [:steady, :slow, :fast]
 
 // Picks the list and the pace of a computer who has this place and this clue.
 pub fn choose(picture: Picture, place: Size, clue: Clue) -> Hand {
+  claim result.clue == clue
+
+  // The list is as long as the round allows, and has only animals that are on the carousel.
+  claim result.choices.size == min(picture.max_choices, picture.animals.size)
+  claim every animal in result.choices { picture.animals.has(animal) }
+
   chart = Chart { picture, place, clue }
   pace = paces.max_by(pace => chart.total(pace)) else panic("there are no paces")
   Hand { clue, choices: chart.list_for(pace), pace }

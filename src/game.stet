@@ -34,7 +34,7 @@ pub type Game {
   claim if @round is some(playing) {
     every walker in playing.walkers { @still_in.has(walker.name) }
   }
-  claim every voter, _ in @votes { @is_out(voter) }
+  claim every voter, _ in @votes { @players.has(voter) and not @still_in.has(voter) }
 
   // A vote stands until the next round starts, unless the voter changes it or leaves.
   claim every method except [start_round, vote, withdraw] { identical(@votes, old @votes) }
@@ -127,7 +127,11 @@ pub fn Game.is_out(self, name: PlayerName) -> Bool {
 }
 
 // Whoever is still in at that point has won. That's one player, or else only computers.
-pub fn Game.is_over(self) -> Bool { @still_in.size <= 1 or @still_in.all(is_computer) }
+pub fn Game.is_over(self) -> Bool {
+  claim result == not (@still_in.size >= 2 and any name in @still_in { not is_computer(name) })
+
+  @still_in.size <= 1 or @still_in.all(is_computer)
+}
 
 pub fn Game.choose(edit self, name: Name, choices: [Animal], pace: Pace) fails ListRefusal {
   edit playing = @round else fail ListRefusal.not_walking

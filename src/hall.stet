@@ -98,6 +98,18 @@ pub fn Hall.handle(edit self, name: Name, request: Request, now: MonotonicTime) 
     @line == old @line + [Entrant { name }]
   }
 
+  // `fill` does the same, or keeps the place that they have, and replaces any size they asked for.
+  claim if request is :fill(size) and not @is_playing(name) {
+    asking = Entrant { name, game_size: size }
+    @line == match (old @line).find_where(entrant => entrant.name == name) {
+      some(place) => (old @line).with_item_at(place, asking)
+      none => old @line + [asking]
+    }
+  }
+
+  // Someone who is still in a game can't change the line.
+  claim if @is_playing(name) { @line == old @line }
+
   // A player's latest good list is the one that the round holds.
   claim if request is :try_for(choices, pace)
       and (old @game)?.round is some(playing)

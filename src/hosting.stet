@@ -45,12 +45,39 @@ spec fn Hall.is_time_to_stop(self, now: MonotonicTime) -> Bool {
       or every walker in playing.walkers { walker.has_chosen() })
 }
 
+spec fn Hall.is_time_to_start(self, now: MonotonicTime) -> Bool {
+  (@line.size >= 4 or any entrant in @line { entrant.game_size is not none })
+    and (@line.size >= @guests.size
+      or @line.size >= 10
+      or (@deadline is some(time) and now >= time))
+}
+
 fn Hall.is_past_deadline(self, now: MonotonicTime) -> Bool {
   @deadline is some(time) and now >= time
 }
 
 // Once there are enough players, waits a while for any other guests to get in line.
 fn Hall.gather(edit self, now: MonotonicTime, edit dice: Dice) {
+  proved require @game is none
+
+  // A computer never takes a place that a person in line could have had.
+  claim if @game is some(started) and (any name in started.players { is_computer(name) }) {
+    every entrant in old @line { started.players.has(entrant.name) }
+  }
+
+  // A game has no computers unless somebody in line asked for them.
+  claim if @game is some(started) and (every entrant in old @line { entrant.game_size is none }) {
+    every name in started.players { not is_computer(name) }
+  }
+
+  // The first ten in line play, with whatever computers they asked for.
+  claim if @game is some(started) { started.players == players_for((old @line).first_items(10)) }
+
+  // It starts just when the line has enough players, and there's nobody or no time left to wait
+  // for.
+  claim (@game is not none) == (old self).is_time_to_start(now)
+  claim @line == if @game is none { old @line } else { (old @line)[min((old @line).size, 10)..] }
+
   if not @has_enough_in_line() {
     if @deadline.take() is not none { @tell_everyone("The game is on hold for want of players.") }
   } else if @line.size >= min(@guests.size, max_players) or @is_past_deadline(now) {
@@ -68,6 +95,19 @@ fn Hall.gather(edit self, now: MonotonicTime, edit dice: Dice) {
 
 // Computers bring a game up to the largest size that any of its people asked for.
 fn players_for(entrants: [Entrant]) -> List<PlayerName> {
+  proved require 1 <= entrants.size <= 10
+  claim entrants.size <= result.size <= 10
+  claim every entrant in entrants {
+    if entrant.game_size is some(asked) { asked <= result.size }
+  }
+
+  claim result.size == entrants.size or any entrant in entrants { entrant.game_size == result.size }
+  claim every place, name in result {
+    if place < entrants.size { name == entrants[place].name } else { is_computer(name) }
+  }
+
+  claim if entrants.all_distinct(entrant => entrant.name) { result.all_distinct(name => name) }
+
   size = entrants.filter_map(entrant => entrant.game_size).max() else entrants.size
   player.with_computers(entrants.map(entrant => entrant.name), size)
 }

@@ -13,6 +13,14 @@ pub fn is_computer(name: PlayerName) -> Bool { not is_name(name) }
 
 // These people, and then as many computers as bring them up to this size.
 pub fn with_computers(people: [Name], size: Size) -> List<PlayerName> {
+  proved require size <= people.size + computer_names.size
+  claim result.size == max(people.size, size)
+  claim every place, name in result {
+    if place < people.size { name == people[place] } else { is_computer(name) }
+  }
+
+  claim if people.all_distinct(name => name) { result.all_distinct(name => name) }
+
   var players: List<PlayerName> = people.map(name => name)
   for name in computer_names[..max(size - people.size, 0)] { players.push(name) }
   players

@@ -50,6 +50,13 @@ pub fn deal(edit dice: Dice, tune: Tune, players: [PlayerName], animals: [Animal
   // All that's public comes from the open dice, and no person has a list or a pace yet.
   claim result.layout() == layout_from(old dice.open, tune, players) and result.is_fresh()
 
+  // A computer's list and pace come from the picture and its own clue alone.
+  claim every place, walker in result.walkers {
+    if computer.choose(result.picture(), place, walker.hand.clue) returns hand {
+      if is_computer(walker.name) { walker.hand == hand }
+    }
+  }
+
   stop: Beat = dice.secret.between(tune.first_beat, tune.last_beat())
   Layout { carousel, spots } = lay_out(edit dice.open, tune, players)
   picture = Picture { carousel, animals, spots, max_choices: max_choices_among(animals) }
@@ -57,9 +64,23 @@ pub fn deal(edit dice: Dice, tune: Tune, players: [PlayerName], animals: [Animal
   for place, spot in spots {
     invariant walkers.map(walker => walker.name) == spots[..place].map(each => each.name)
     invariant every at, walker in walkers {
-      walker.name == spots[at].name
-        and walker.start == spots[at].start
-        and walker.hand == first_hand(picture, at, walker.hand.clue)
+      walker.name == spots[at].name and walker.start == spots[at].start
+    }
+
+    invariant every at, walker in walkers {
+      if computer.choose(picture, at, walker.hand.clue) returns hand {
+        if is_computer(walker.name) { walker.hand == hand }
+      }
+    }
+
+    invariant every walker in walkers {
+      walker.hand.clue.allows(stop)
+        and (every animal in walker.hand.choices { animals.has(animal) })
+        and if is_computer(walker.name) {
+          walker.hand.choices.size == picture.max_choices
+        } else {
+          walker.hand.choices.is_empty() and walker.hand.pace == :steady
+        }
     }
 
     hand = first_hand(picture, place, clue.draw(edit dice.secret, tune, stop))

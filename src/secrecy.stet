@@ -195,9 +195,12 @@ fn Twins.gather(edit self, now: MonotonicTime) {
   proved require @are_alike() and identical(@dice.open, @other_dice.open) and @one.game is none
   claim if @have_same_clue() { @are_alike() }
 
+  prove @one.is_time_to_start(now) == @other.is_time_to_start(now)
+  prove identical(@one.line, @other.line)
   @one.gather(now, edit @dice)
   @other.gather(now, edit @other_dice)
   prove (@one.game is none) == (@other.game is none) and @one.deadline == @other.deadline
+  prove @one.game?.players == @other.game?.players
   prove if @one.game is some(current) and @other.game is some(twin) and @have_same_clue() {
     current.is_dealt_like(twin, @viewer)
   }
