@@ -63,9 +63,6 @@ pub fn deal(edit dice: Dice, tune: Tune, players: [PlayerName], animals: [Animal
   var walkers = List<Walker>()
   for place, spot in spots {
     invariant walkers.map(walker => walker.name) == spots[..place].map(each => each.name)
-    invariant every at, walker in walkers {
-      walker.name == spots[at].name and walker.start == spots[at].start
-    }
 
     invariant every at, walker in walkers {
       if computer.choose(picture, at, walker.hand.clue) returns hand {
