@@ -1,7 +1,13 @@
 # Notes
 
 ## Open questions about the spec
-None.
+- Should players hear those who are only watching, or are out? The ticket for `say` has every guest
+  told, but rule 9 says that nobody outside a game sends its players a message, and the ticket
+  doesn't lift it. So the rule stands: those who are still in only hear each other. Lifting it would
+  let onlookers scroll a player's clue away.
+- May a guest who is far behind miss some talk? The ticket has every guest told, but if talk counted
+  toward the 64 KB that disconnects a slow reader, it could cost them their list, vote or place in
+  line, against rule 16. So they miss it instead.
 
 ## Rules that must always hold
 1. No animal carries two riders, and no rider gets two animals.
@@ -9,8 +15,8 @@ None.
 3. I never miss a listed animal within reach while it stays empty or goes to someone farther away,
    unless I got one that I preferred.
 4. Every clue about the music is true.
-5. Nobody sees my clue, my list or my pace, or when the music will stop, before it stops. Neither
-   the picture nor an earlier game says when that will be.
+5. Nobody sees my clue, my list or my pace, or when the music will stop, before it stops, unless a
+   player gives it away with `say`. Neither the picture nor an earlier game says when that will be.
 6. A game starts with four to ten players, and each round starts with one animal too few. If I get
    a seat I stay in, and once I'm out I get a vote on the tune but never a seat.
 7. A player who goes silent, stops reading or disconnects can't hold up the game.
@@ -22,10 +28,12 @@ None.
 13. A computer's list and pace depend only on the picture and its own clue, never on the stopping
     beat or anyone else's clue, list or pace.
 14. A computer never takes a place that a person in line could have had.
+15. Whatever I say reaches others as one line that begins with my name and `says:`.
+16. Talking never changes a list, a vote, a place in line or a deadline.
 
 ## Other rules
 - A server has one carousel, and room for 100 guests, not counting computers. Those who aren't
-  playing only watch.
+  playing only watch and talk.
 - A name is 1 to 12 ASCII letters and digits, a letter first, and is shown in lower case. There are
   no passwords, and a name is free again once its connection ends.
 - One address can give 200 names at once, and then one a second. After that it's told to wait.
@@ -35,6 +43,15 @@ None.
   It goes on hold if the line stops having enough.
 - Guests hear who arrives, gets in line and leaves. Those who are still in a game only hear when one
   of them leaves, and can ask with `who`.
+- Any guest may `say` something at any time, and the server doesn't judge it. Every guest is told,
+  the speaker too, except that those who are still in a game only hear each other. Nothing is kept
+  for later arrivals, and computers neither talk nor listen.
+- `say` may be in any case, and it takes a space after it, not a tab or a comma. Spaces at either
+  end of the words are dropped and a run of them becomes one. What's left has to be 1 to 120
+  printable ASCII characters, and that's checked before the wait.
+- A guest may speak two seconds after their last accepted `say`. Only they hear of a refusal, and it
+  doesn't restart the wait. The wait ends with their connection, so whoever next has the name
+  doesn't inherit it.
 - Anyone who isn't still in a game can get in line for the next. The first ten in line play, and
   computers bring the game up to the largest size that any of those ten asked for.
 - `fill` gets me in line as `ready` does, or keeps my place, and asks for a game of 4 to 10 (4 if I
@@ -72,5 +89,7 @@ None.
   player in, they win at once. Others' numbers close up, in the same order.
 - A client is disconnected after a minute of silence before it has a name, after an hour of silence
   with one, or when it leaves 64 KB of messages waiting or reads nothing that's sent for a minute.
-- A refusal begins with `!`. A line over 256 bytes is refused, and closes the connection if the
-  client has no name yet.
+  Talk doesn't count toward the 64 KB. A guest who has that much waiting, talk included, misses what
+  is said until they catch up.
+- A refusal begins with `!`. A line over 256 bytes is refused as too long, even a `say`, and closes
+  the connection if the client has no name yet.
