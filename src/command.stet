@@ -15,9 +15,23 @@ pub fn is_name(text: Str) -> Bool {
 
 pub fn parse_name(line: [u8]) -> Name? { Name.of(line.utf8_lossy().trim().lower_ascii()) }
 
+pub const max_speech_size = 120
+
+// What a guest says. With no control characters, it can't start a new line or redraw a screen.
+pub type Speech = Text
+  where 1 <= it.size <= max_speech_size and it.bytes.all(byte => byte is ' '..='~')
+
 // A Request is for the hall, and the connection deals with the other commands itself.
 pub type Command = request(Request) | help | quit
-pub type Request = who | look | ready | fill(GameSize) | try_for(List<Animal>, Pace) | vote(Tune)
+
+pub type Request =
+  | who
+  | look
+  | ready
+  | fill(GameSize)
+  | try_for(List<Animal>, Pace)
+  | vote(Tune)
+  | say(Speech)
 
 pub table Mistake | advice: Str {
   unknown_command | "That isn't a command. Type `help` to see them."
@@ -26,9 +40,13 @@ pub table Mistake | advice: Str {
   unknown_animal  | "There's no such animal."
   two_paces       | "You can only walk at one pace."
   unknown_tune    | "Name one tune, as in: vote tango"
+  bad_speech      | "Say 1 to {max_speech_size} plain characters, as in: say good luck"
 }
 
 pub fn parse(line: [u8]) -> Command fails Mistake {
+  (verb, rest) = line.trim_start().cut(' ')
+  if verb.equals_no_case_ascii("say") { return :request(:say(parse_speech(rest else ""))) }
+
   text = line.utf8_lossy().lower_ascii().replace(",", " ")
   words = text.words().list()
   match words {
@@ -45,6 +63,13 @@ pub fn parse(line: [u8]) -> Command fails Mistake {
     ["quit"] => :quit
     else => fail Mistake.unknown_command
   }
+}
+
+// Only spaces are tidied away, so a tab or a stray carriage return is refused.
+fn parse_speech(typed: [u8]) -> Speech fails Mistake {
+  text = typed.utf8_lossy()
+  words = text.split(' ').filter(word => not word.is_empty())
+  Speech.of(words.join(" ")) else fail Mistake.bad_speech
 }
 
 fn parse_size(word: Str) -> GameSize? { GameSize.of(try word.bytes.parse_digits(10)) }
@@ -81,3 +106,18 @@ expect parse("try lions") fails :unknown_animal
 expect parse(each("try", "try ,", "try slow")) fails :no_animals
 expect parse("vote gal") == :request(:vote(:galop))
 expect parse(each("vote", "vote jig", "vote waltz tango")) fails :unknown_tune
+expect parse(" SAY   Wait for Cy,   Bob!  ") == :request(:say("Wait for Cy, Bob!"))
+expect parse("say  {"x  ".repeat(59)}xy ") == :request(:say("{"x ".repeat(59)}xy"))
+expect parse(each("say", "say   ", "say {"x".repeat(121)}")) fails :bad_speech
+expect parse(each("sayhi", "say,hi", "say\thi")) fails :unknown_command
+
+test "only printable ASCII can be said, wherever it stands" {
+  byte = u8(each(0..256))
+  (before, after) = each(("", "a"), ("a", "b"), ("a", ""))
+  line = concat(["say {before}", [byte], after])
+  if 32 <= byte <= 126 {
+    expect parse(line) is :request(:say(speech)) and speech == "{before}{Char(byte)}{after}".trim()
+  } else {
+    expect parse(line) fails :bad_speech
+  }
+}

@@ -2,7 +2,7 @@
 // waits or sends: it's told the time, and leaves letters to be delivered.
 import ./carousel { Animal, Pace, Tune }
 import ./clue { Clue }
-import ./command { Name, Request }
+import ./command { Name, Request, Speech }
 import ./dice { Dice }
 import ./game { Changeover, Game, GameSize, max_players, min_players }
 import ./player { PlayerName, is_computer }
@@ -12,6 +12,7 @@ import ./screen
 part hosting, secrecy
 
 pub const max_guests = 100
+const wait_between_speeches = 2s
 
 // How long the hall waits for more players, for the players' lists, and between rounds.
 pub data Timing { gathering: Duration, choosing: Duration, pause: Duration }
@@ -28,6 +29,7 @@ pub type Hall {
   line: List<Entrant> = [],  // those who are ready for the next game, in the order they said so
   game: Game? = none,
   pub readonly deadline: MonotonicTime? = none,  // when `advance` next has something to do
+  last_spoke: Map<Name, MonotonicTime> = Map(),  // when each guest's last `say` was accepted
   mail: List<Letter> = [],
 }
   claim @guests.all_distinct(name => name) and @line.all_distinct(entrant => entrant.name)
@@ -85,6 +87,7 @@ pub fn Hall.leave(edit self, name: Name) {
 
   @guests.retain(guest => guest != name)
   @line.retain(entrant => entrant.name != name)
+  @last_spoke.swap_remove(name)
   @tell_news_of(name, "{name} leaves.")
   if edit @game is some(current) { current.withdraw(name) }
 }
@@ -124,6 +127,7 @@ pub fn Hall.handle(edit self, name: Name, request: Request, now: MonotonicTime) 
     :fill(size) => @fill(name, size)
     :try_for(choices, pace) => @choose(name, choices, pace)
     :vote(tune) => @vote(name, tune)
+    :say(speech) => @say(name, speech, now)
   }
 }
 
@@ -223,6 +227,15 @@ fn Hall.vote(edit self, name: Name, tune: Tune) {
       "! Only players who are out can vote."
     },
   )
+}
+
+fn Hall.say(edit self, name: Name, speech: Speech, now: MonotonicTime) {
+  if @last_spoke.get(name) is some(time) and now - time < wait_between_speeches {
+    return @tell(name, "! Wait a moment before you say more.")
+  }
+
+  @last_spoke[name] = now
+  @tell_news_of(name, "{name} says: {speech}")
 }
 
 fn Hall.tell(edit self, name: Name, text: Str) {

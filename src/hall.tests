@@ -144,7 +144,7 @@ test "until the music stops, others hear the same whatever a player lists" (seed
 }
 
 // Visits are rationed, so this limits how much one address can have the others sent.
-test "a visit sends another guest five lines at most, or six with `fill`, however much is typed" (
+test "a visit sends another guest five lines at most, and one more each for `fill` and `say`" (
   requests: List<Request>,
 ) {
   var fair = fair_with(1, guests: 11, ready: each(0, 3, 4, 10))
@@ -157,7 +157,9 @@ test "a visit sends another guest five lines at most, or six with `fill`, howeve
 
   fair.hall.leave("eve")
   fair.catch_up()
-  limit = if requests.any(request => request is :fill(_)) { 6 } else { 5 }
+  limit = 5
+    + Int(requests.any(request => request is :fill(_)))
+    + Int(requests.any(request => request is :say(_)))
   for number in 0..11 { expect fair.read(guest(number)).lines().size <= limit }
 }
 
@@ -497,6 +499,51 @@ test "a computer keeps its list when somebody leaves" (seed: Int) {
   expect fair.game().round?.hand_of("bot-ada") == hand
 }
 
+const too_soon = "! Wait a moment before you say more.\n"
+
+test "a guest may speak two seconds after they were last heard, and no sooner" {
+  var fair = fair_of(1, ["ann", "bob"])
+  fair.ask("ann", :say("one"))
+  for time in [0s, 1s, 999ms] {
+    fair.wait(time)
+    fair.ask("ann", :say("two"))
+  }
+
+  fair.ask("bob", :say("three"))
+  fair.wait(1ms)
+  for _ in 0..2 { fair.ask("ann", :say("four")) }
+  expect fair.read("bob") == "ann says: one\nbob says: three\nann says: four\n"
+  expect fair.read("ann")
+    == "ann says: one\n{too_soon.repeat(3)}bob says: three\nann says: four\n{too_soon}"
+}
+
+test "a newcomer doesn't inherit the wait of the last guest with that name" {
+  var fair = fair_of(1, ["ann", "bob"])
+  fair.ask("ann", :say("bye"))
+  fair.hall.leave("ann")
+  fair.hall.join("ann")
+  fair.ask("ann", :say("hi"))
+  expect fair.read("bob") == "ann says: bye\nann leaves.\nann arrives.\nann says: hi\n"
+}
+
+test "those who are still in don't hear someone who is out or watching, until the game ends" {
+  var fair = fair_with_bob_out()
+  fair.hall.join("wes")
+  fair.wait(each(0s, 15s))
+  fair.heard = Map()
+  names: List<Name> = ["ann", "bob", "wes"]
+  for name in names { fair.ask(name, :say("hi")) }
+  all_three = "ann says: hi\nbob says: hi\nwes says: hi\n"
+  expect fair.read("ann") == "ann says: hi\n"
+  expect fair.read("bob") == all_three and fair.read("wes") == all_three and fair.heard.is_empty()
+
+  while fair.hall.game is not none { fair.wait(60s) }
+  fair.ask("wes", :say("Well played!"))
+  for name in names {
+    expect fair.read(name).ends_with("next one.\nwes says: Well played!\n")
+  }
+}
+
 type GuestNumber = Int where 0 <= it < 12
 type Seconds = Int where 0 <= it <= 60
 type Event = come_or_go(GuestNumber) | ask(GuestNumber, Request) | all_choose | wait(Seconds)
@@ -542,4 +589,24 @@ test "whatever guests do, the hall never gets stuck" (
   for _ in 0..if has_fill { 10 + 2 * 6 } else { 10 } { fair.wait(60s) }
   expect fair.hall.game is none and fair.hall.line.size < 4
   expect fair.hall.line.all(entrant => entrant.game_size is none)
+}
+
+test "whatever else guests do, the hall runs just as it would if nobody talked" (
+  seed: Int,
+  ready: GuestNumber,
+  steps: List<(Event, GuestNumber, Speech)>,
+) {
+  var quiet = fair_with(seed, guests: 11, ready)
+  var noisy = copy quiet
+  for (event, speaker, speech) in steps {
+    if event is not :ask(_, :say(_)) { quiet.apply(event) }
+    noisy.apply(event)
+    noisy.apply(:ask(speaker, :say(speech)))
+    expect noisy.hall.line == quiet.hall.line and noisy.hall.deadline == quiet.hall.deadline
+    expect noisy.hall.game?.still_in == quiet.hall.game?.still_in
+    expect noisy.hall.game?.round == quiet.hall.game?.round
+    for tune in Tune.all {
+      expect noisy.hall.game?.votes_for(tune) == quiet.hall.game?.votes_for(tune)
+    }
+  }
 }

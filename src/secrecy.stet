@@ -12,6 +12,7 @@ spec fn are_alike(one: Hall, other: Hall, viewer: Name) -> Bool {
     and one.guests == other.guests
     and one.line == other.line
     and one.deadline == other.deadline
+    and identical(one.last_spoke, other.last_spoke)
     and match one.game {
       some(current) => other.game is some(twin) and current.is_alike(twin, viewer)
       none => other.game is none
@@ -62,7 +63,7 @@ pub fn asking_keeps_secrets(
     :look => look_in_both(edit one, edit other, viewer, name, now)
     :try_for(choices, pace) =>
       list_in_both(edit one, edit other, viewer, name, Plan { choices, pace }, now)
-    :who | :ready | :fill(_) | :vote(_) => {
+    :who | :ready | :fill(_) | :vote(_) | :say(_) => {
       one.handle(name, request, now)
       other.handle(name, request, now)
     }
