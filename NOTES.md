@@ -7,7 +7,8 @@
   let onlookers scroll a player's clue away.
 - May a guest who is far behind miss some talk? The ticket has every guest told, but if talk counted
   toward the 64 KB that disconnects a slow reader, it could cost them their list, vote or place in
-  line, against rule 16. So they miss it instead.
+  line, against rule 16. So they miss it instead. A client that reads nothing at all for a minute is
+  still disconnected, even if all that's waiting is talk.
 
 ## Rules that must always hold
 1. No animal carries two riders, and no rider gets two animals.

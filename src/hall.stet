@@ -17,7 +17,7 @@ const wait_between_speeches = 2s
 // How long the hall waits for more players, for the players' lists, and between rounds.
 pub data Timing { gathering: Duration, choosing: Duration, pause: Duration }
 
-pub data Letter { to: Name, text: Text }
+pub data Letter { to: Name, text: Text, is_talk: Bool = false }
 pub type JoinRefusal = name_taken | hall_full
 
 // A guest in line. They have a `game_size` if they've asked for computers.
@@ -235,10 +235,10 @@ fn Hall.say(edit self, name: Name, speech: Speech, now: MonotonicTime) {
   }
 
   @last_spoke[name] = now
-  @tell_news_of(name, "{name} says: {speech}")
+  @tell_news_of(name, "{name} says: {speech}", is_talk: true)
 }
 
-fn Hall.tell(edit self, name: Name, text: Str) {
+fn Hall.tell(edit self, name: Name, text: Str, is_talk: Bool = false) {
   claim every guest: Name {
     texts_for(guest, @mail)
       == if guest == name {
@@ -248,7 +248,7 @@ fn Hall.tell(edit self, name: Name, text: Str) {
       }
   }
 
-  @mail.push(Letter { to: name, text })
+  @mail.push(Letter { to: name, text, is_talk })
 }
 
 fn Hall.tell_everyone(edit self, text: Str) {
@@ -258,7 +258,13 @@ fn Hall.tell_everyone(edit self, text: Str) {
 }
 
 // Those who are in a game only hear of each other, so that nobody else can scroll their clues away.
-fn Hall.tell_news_of(edit self, subject: Name, text: Str, skipped: Name? = none) {
+fn Hall.tell_news_of(
+  edit self,
+  subject: Name,
+  text: Str,
+  skipped: Name? = none,
+  is_talk: Bool = false,
+) {
   claim identical(self, Hall { ..old self, mail: @mail })
   claim every guest: Name {
     texts_for(guest, @mail)
@@ -272,7 +278,9 @@ fn Hall.tell_news_of(edit self, subject: Name, text: Str, skipped: Name? = none)
   }
 
   for guest in copy @guests {
-    if guest != skipped and (@is_playing(subject) or not @is_playing(guest)) { @tell(guest, text) }
+    if guest != skipped and (@is_playing(subject) or not @is_playing(guest)) {
+      @tell(guest, text, is_talk)
+    }
   }
 }
 

@@ -461,6 +461,26 @@ test "guests who all talk at once are each heard once, in one order" with scenar
   })
 }
 
+test "a flood of talk can't cost a slow reader their place in line" with scenarios {
+  with_server(() => {
+    join("ann")
+    _ = send("ann", "ready\n")
+    talkers: List<Text> = List.filled_by(60, number => "guest{number}")
+    for name in talkers { join(name) }
+
+    // This is more than the network and the outbox hold together, and ann reads none of it yet.
+    since = checkpoint().at
+    for turn in 1..=25 {
+      _ = tasks.map(talkers, name => send(name, "say {"x".repeat(120)}\n"))
+      wait_until(since, turn * 2.1s)
+    }
+
+    expect send("ann", "who\n").contains("\nHere: ann (ready), ")
+    _ = send("guest0", "say Welcome back!\n")
+    expect receive("ann") == "guest0 says: Welcome back!\n"
+  })
+}
+
 test "the first deal is different each time that the server starts" with scenarios {
   with_server(() => {
     var pictures = Set<Text>(), stops = Set<Text>()

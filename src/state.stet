@@ -5,14 +5,28 @@ import shared_state { SharedState, Table, Tx, Visitor }
 import tasks
 import ./command { Name }
 import ./dice { Dice }
-import ./hall { Hall, Timing }
+import ./hall { Hall, Letter, Timing }
 
 const max_outbox_size = 64 << 10  // A guest who falls further behind than this is disconnected.
 const mail_arrived = tasks.Notify.new()
 const deadline_moved = tasks.Notify.new()
 
 // What a guest has yet to be sent. If `is_last` is set, its connection ends after that.
-pub data Outbox { text: Text = "", is_last: Bool = false }
+pub data Outbox { text: Text = "", talk_size: Size = 0, is_last: Bool = false }
+
+// Talk mustn't get anyone disconnected, so it isn't counted, and a guest who is far behind misses
+// it.
+fn Outbox.add(edit self, letter: Letter) {
+  if @is_last { return }
+  if letter.is_talk {
+    if @text.size + letter.text.size > max_outbox_size { return }
+    @talk_size += letter.text.size + 1
+  } else {
+    @is_last = @text.size - @talk_size + letter.text.size > max_outbox_size
+  }
+
+  @text.add(if @is_last { "You fell too far behind.\n" } else { "{letter.text}\n" })
+}
 
 pub shared port Shared = SharedState<State>
 pub type State { hall: Hall, outboxes: Table<Text, Outbox> = Table() }
@@ -69,10 +83,7 @@ fn unpredictable_rng() -> random.Rng { random.new(Random.below(Int.max_value()))
 
 fn State.deliver_mail(edit self, edit tx: Tx) {
   for letter in @hall.take_mail() {
-    edit outbox = @outboxes.get_or_insert(letter.to, Outbox {})
-    if outbox.is_last { continue }
-    outbox.is_last = outbox.text.size + letter.text.size > max_outbox_size
-    outbox.text.add(if outbox.is_last { "You fell too far behind.\n" } else { "{letter.text}\n" })
+    @outboxes.get_or_insert(letter.to, Outbox {}).add(letter)
     tx.wake_all(mail_for(letter.to))
   }
 }

@@ -15,6 +15,27 @@ test "a guest who falls far behind is cut off, and the others still get their ma
   expect not has_mail("visitor")
 }
 
+test "a guest who is far behind misses whole lines of talk, and has as much room as ever for news"
+    with Shared = new(Timing { gathering: 30s, choosing: 60s, pause: 15s }) {
+  ann = join("ann")
+  bob = join("bob")
+  _ = take_outbox(bob.name)
+  line = "ann says: {"x".repeat(120)}\n"
+  for _ in 0..600 {
+    change_hall((hall, now) => hall.handle(ann.name, :say("x".repeat(120)), now))
+    expect take_outbox(ann.name).text.ends_with(line)
+    _ = tasks.sleep(2s)
+  }
+
+  visit = "visitor arrives.\nvisitor leaves.\n"
+  visits = max_outbox_size / visit.size
+  is_one_too_many = each(false, true)
+  for _ in 0..visits + Int(is_one_too_many) { _ = join("visitor") }
+  outbox = take_outbox(bob.name)
+  expect outbox.text.starts_with(line.repeat(max_outbox_size / line.size) + visit.repeat(visits))
+  expect outbox.is_last == is_one_too_many
+}
+
 // Starts a game. Nothing keeps time in these tests, as when the server is too busy to wake up.
 fn start_game() -> List<Guest> {
   var guests = List<Guest>()
