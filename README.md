@@ -41,7 +41,18 @@ the inner.
 Whoever is left standing is out, and helps choose the next tune, as in `vote tango`. An animal is
 taken away for each of them, and the last rider wins. If somebody had a list but nobody got a seat,
 the round is replayed, though the fourth such round in a row calls the game off. The other commands
-are `look`, `who`, `help` and `quit`.
+are `say`, `look`, `who`, `help` and `quit`.
+
+## Talking
+Type `say Good luck, Bob!` at any time, and the guests, you included, are told
+`ann says: Good luck, Bob!` You can say 1 to 120 printable ASCII characters, once extra spaces are
+dropped, and speak once every two seconds. The server doesn't judge what's said, so you may give
+your clue away, or lie about it.
+
+Everyone hears the players, but those who are still in a game only hear each other, so that an
+onlooker can't scroll their clues away. Nothing is kept for guests who arrive later, and a guest
+whose client has fallen 64 KB behind misses what's said until it catches up. Computers neither talk
+nor listen.
 
 ## Playing with computers
 `fill 6` gets you in line and asks for a game of six, with computers in the empty places. The size

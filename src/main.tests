@@ -291,6 +291,7 @@ test "a latecomer can read the rules and watch the game" with scenarios {
     _ = start_game(four)
     expect send("eve", "eve\n").ends_with("A game is under way. Type `look` to see it.\n")
     expect send("eve", "help\n").contains("You can dash 7 steps")
+    expect send("eve", "help\n").contains("\n  say good luck ")
     watched = send("eve", "look\n")
     expect watched.contains("=== Round 1 ===") and not watched.contains("clue")
   })

@@ -1,6 +1,6 @@
 // How the game looks to the players.
 import ./carousel { Animal, Beat, Pace, Ring, Tune, reach, track_size }
-import ./command { Name }
+import ./command { Name, max_speech_size }
 import ./game { Changeover, max_seatless_rounds }
 import ./round { Cell, Ending, Hand, ListRefusal, Picture, Round }
 import ./scramble { Attempt }
@@ -20,6 +20,8 @@ pub fn help() -> Text {
       try lion swan  list your animals, best first (`try l s` will do)
       try lion fast  the same, at a `slow`, `steady` or `fast` pace
       vote tango     help choose the next tune, once you're out
+      say good luck  talk, in up to {max_speech_size} plain characters, once every two seconds
+                     (those who are still in a game only hear each other)
       look           see the round again
       who            see who is here
       quit           leave

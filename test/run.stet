@@ -1,6 +1,6 @@
-// Plays a game of ten on the built server, with a full hall, and then one against nine computers.
-// One guest floods the server and never reads. The program's path is in PROGRAM, and a free port is
-// in PORT.
+// Has a full hall talk at once on the built server, and plays a game of ten and then one against
+// nine computers. One guest floods the server and never reads. The program's path is in PROGRAM,
+// and a free port is in PORT.
 import exec
 import net
 import settings
@@ -29,6 +29,17 @@ fn join(port: net.Port, name: Str) -> Client {
   client.send(name)
   _ = client.await_line(["Hello, {name}."])
   client
+}
+
+// Everyone says as much as they may, and has to hear each of the others once.
+fn talk_at_once(edit clients: List<Client>) {
+  speech = "x".repeat(120)
+  for client in clients { client.send("say {speech}") }
+  expected = List.filled_by(clients.size, number => "guest{number} says: {speech}").sorted()
+  for edit client in clients {
+    heard = expected.map(_ => client.await_line(["says:"]))
+    if heard.sorted() != expected { panic("a guest didn't hear what everyone said") }
+  }
 }
 
 // Follows the server's own example in each round, and returns the line that names the winner.
@@ -61,6 +72,7 @@ fn main() {
   flooder = join(port, "flooder")
   flooder.send("{"x".repeat(10 << 20)}\n{"help\n".repeat(10_000)}")
 
+  talk_at_once(edit clients)
   for client in clients[..10] { client.send("ready") }
   if not play_game(edit clients).starts_with("guest") { panic("no guest won") }
 
