@@ -14,6 +14,7 @@ after it, and for more players to get ready. Nothing is saved.
 Before you open the server to strangers, know that one address may hold every place in the hall or
 in a game, since a party can share one. And although each address can only come in so often, someone
 with many addresses can still flood guests who aren't playing, and so get them disconnected.
+There's no way to mute a guest, and one who reconnects may speak again at once.
 
 ## How to play
 Each round shows everyone the carousel, unrolled into a loop of 24 steps. Only you see your clue,
@@ -103,6 +104,15 @@ reach, and plays the pace and the list with the highest total. With the chart ab
   size that those people asked for. If it has a computer, everyone who was in line is in it.
 - Once the hall has been told the time, any game that's still on has a person still in it.
 
+**Talk.**
+- What a guest says is written to the others as one line of printable ASCII, which begins with the
+  speaker's name and `says:`. It goes to every guest, unless they're still in a game and the speaker
+  isn't.
+- The hall's answer to a `say` changes no list, vote, place in line or deadline. Putting talk in a
+  guest's outbox neither cuts them off nor counts toward that.
+- The hall refuses a `say` just if it has the speaker down as heard less than two seconds before,
+  and then tells only them. The only command that starts a guest's wait is their own accepted `say`.
+
 **Floods.**
 - No command, arrival or departure of someone who isn't still in a game writes to anyone who is.
 - Nobody enters the hall unless the limit on visits has allowed it. A visit is counted against the
@@ -114,7 +124,8 @@ reach, and plays the pace and the list with the highest total. With the chart ab
 whether they're playing, out or only watching.
 - Until the music stops, the letters are the same whatever the stopping beat is and whatever the
   others' clues, lists and paces are. They show only the guest's own hand, and who has a list.
-  That covers the deal, every command and refusal, and guests who come and go.
+  That covers the deal, every command and refusal, and guests who come and go. It takes the
+  guests to say the same things either way, since a player is free to tell.
 - The picture is drawn from one random generator, and the stopping beat from another. Both get new
   seeds from the system for every deal.
 
@@ -124,10 +135,12 @@ a reply takes, and they trust the system's random numbers.
 ## What's only tested
 - Reading commands, telling the hall who typed them, passing votes on to the game, and delivering
   each letter to the right connection.
-- That a visit sends the other guests only a few lines, and that a full hall can still come in at
-  once. That one address can come in while another is refused.
-- That a guest who falls 64 KB behind is told so in their last mail, and is then disconnected and
-  gone from the hall.
+- That a visit sends the other guests only a few lines besides its talk, and that a full hall can
+  still come in at once. That one address can come in while another is refused.
+- That a guest who falls 64 KB behind, not counting talk, is told so in their last mail, and is then
+  disconnected and gone from the hall.
+- Tidying the spaces in what's said, and that a guest's wait lasts its two seconds or until they
+  leave. That talk is marked as talk, so that a flood of it leaves a slow reader in line.
 - Putting clues, pictures, charts and results into words, naming the winner, and counting votes.
   That includes the warning before a game is called off, and the line that says it has been.
   A referee that shares no code with the server judges whole games from what every guest sees,
@@ -139,8 +152,8 @@ a reply takes, and they trust the system's random numbers.
   leaves open, the clues owe nothing to the picture's generator, and two players get the same clue
   only by chance.
 - Starting a game from the line, waking up at a deadline, and players who act at once, fall silent,
-  stop reading or disconnect. test/run.stet plays the built server with a full hall, and with nine
-  computers.
+  stop reading or disconnect. test/run.stet talks and plays on the built server with a full hall,
+  and plays nine computers.
 
 ## The code
 The rules are in src/carousel.stet, scramble.stet, clue.stet, round.stet and game.stet, and take

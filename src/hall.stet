@@ -120,6 +120,36 @@ pub fn Hall.handle(edit self, name: Name, request: Request, now: MonotonicTime) 
     @game?.round?.hand_of(name) is some(hand) and hand.choices == choices and hand.pace == pace
   }
 
+  // Talking never changes a list, a vote, a place in line or a deadline.
+  claim if request is :say(_) {
+    identical(self, Hall { ..old self, last_spoke: @last_spoke, mail: @mail })
+  }
+
+  // A `say` is heard unless it's too soon, and then only the speaker is told.
+  claim if request is :say(speech) {
+    every guest: Name {
+      texts_for(guest, @mail)
+        == texts_for(guest, old @mail)
+          + if (old self).must_wait(name, now) {
+            if guest == name { [Text(too_soon_to_speak)] } else { [] }
+          } else if @guests.has(guest) and (@is_playing(name) or not @is_playing(guest)) {
+            [screen.spoken_line(name, speech)]
+          } else {
+            []
+          }
+    }
+  }
+
+  // Only an accepted `say` starts a wait, and only for the speaker.
+  claim every guest: Name {
+    @last_spoke.get(guest)
+      == if guest == name and request is :say(_) and not (old self).must_wait(name, now) {
+        some(now)
+      } else {
+        (old @last_spoke).get(guest)
+      }
+  }
+
   match request {
     :who => @who(name)
     :look => @look(name, now)
@@ -229,13 +259,19 @@ fn Hall.vote(edit self, name: Name, tune: Tune) {
   )
 }
 
+spec fn Hall.must_wait(self, name: Name, now: MonotonicTime) -> Bool {
+  @last_spoke.get(name) is some(time) and now - time < 2s
+}
+
+const too_soon_to_speak = "! Wait a moment before you say more."
+
 fn Hall.say(edit self, name: Name, speech: Speech, now: MonotonicTime) {
   if @last_spoke.get(name) is some(time) and now - time < wait_between_speeches {
-    return @tell(name, "! Wait a moment before you say more.")
+    return @tell(name, too_soon_to_speak)
   }
 
   @last_spoke[name] = now
-  @tell_news_of(name, "{name} says: {speech}", is_talk: true)
+  @tell_news_of(name, screen.spoken_line(name, speech), is_talk: true)
 }
 
 fn Hall.tell(edit self, name: Name, text: Str, is_talk: Bool = false) {

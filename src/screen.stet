@@ -1,6 +1,6 @@
 // How the game looks to the players.
 import ./carousel { Animal, Beat, Pace, Ring, Tune, reach, track_size }
-import ./command { Name, max_speech_size }
+import ./command { Name, Speech, max_speech_size }
 import ./game { Changeover, max_seatless_rounds }
 import ./round { Cell, Ending, Hand, ListRefusal, Picture, Round }
 import ./scramble { Attempt }
@@ -122,6 +122,14 @@ fn prompt(picture: Picture) -> Text {
 pub fn your_plan(choices: [Animal], pace: Pace) -> Text {
   animals = choices.map(animal => animal.name).join(", then the ")
   "You'll walk at a {pace.name} pace and try for the {animals}."
+}
+
+pub fn spoken_line(speaker: Name, speech: Speech) -> Text {
+  // Whatever is said, it's one line of printable ASCII that begins with the speaker's name.
+  claim result.starts_with("{speaker} says: ") and result.ends_with(speech)
+  claim every byte in result.bytes { 32 <= byte <= 126 }
+
+  "{speaker} says: {speech}"
 }
 
 pub table list_refusal(refusal: ListRefusal) -> Text {

@@ -37,6 +37,7 @@ pub fn leaving_keeps_secrets(edit one: Hall, edit other: Hall, viewer: Name, nam
   claim are_alike(one, other, viewer)
 
   proof {
+    maps_go_by_entries()
     if one.game?.round is some(playing) and other.game?.round is some(twin) {
       round.alike_without(playing.walkers, twin.walkers, viewer, name)
     }
@@ -58,12 +59,13 @@ pub fn asking_keeps_secrets(
   proved require are_alike(one, other, viewer)
   claim are_alike(one, other, viewer)
 
-  // The two requests that read a round's secrets have proofs of their own, which is much quicker.
+  // `say`, and the two requests that read a round's secrets, are much quicker to prove apart.
   match request {
     :look => look_in_both(edit one, edit other, viewer, name, now)
     :try_for(choices, pace) =>
       list_in_both(edit one, edit other, viewer, name, Plan { choices, pace }, now)
-    :who | :ready | :fill(_) | :vote(_) | :say(_) => {
+    :say(speech) => say_in_both(edit one, edit other, viewer, name, speech, now)
+    :who | :ready | :fill(_) | :vote(_) => {
       one.handle(name, request, now)
       other.handle(name, request, now)
     }
@@ -77,6 +79,21 @@ fn look_in_both(edit one: Hall, edit other: Hall, viewer: Name, name: Name, now:
   proof rounds_agree(one, other, viewer, name)
   one.handle(name, :look, now)
   other.handle(name, :look, now)
+}
+
+fn say_in_both(
+  edit one: Hall,
+  edit other: Hall,
+  viewer: Name,
+  name: Name,
+  speech: Speech,
+  now: MonotonicTime,
+) {
+  proved require are_alike(one, other, viewer)
+  claim are_alike(one, other, viewer)
+
+  one.handle(name, :say(speech), now)
+  other.handle(name, :say(speech), now)
 }
 
 fn list_in_both(

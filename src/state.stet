@@ -17,6 +17,11 @@ pub data Outbox { text: Text = "", talk_size: Size = 0, is_last: Bool = false }
 // Talk mustn't get anyone disconnected, so it isn't counted, and a guest who is far behind misses
 // it.
 fn Outbox.add(edit self, letter: Letter) {
+  // Talk neither cuts a guest off nor brings that any closer.
+  claim if letter.is_talk {
+    @is_last == old @is_last and @text.size - @talk_size == (old @text).size - old @talk_size
+  }
+
   if @is_last { return }
   if letter.is_talk {
     if @text.size + letter.text.size > max_outbox_size { return }
