@@ -67,6 +67,10 @@ reach, and plays the pace and the list with the highest total. With the chart ab
 `try bear camel slow`. Once only computers are still in, they've won.
 
 ## What's proved
+The proofs are about what the server decides, and whom it tells. Reading commands, delivering
+messages and most of their wording are only tested. The proofs don't rule out a panic, they say
+nothing of how long anything takes, and they trust the system's random numbers.
+
 **Seats.** These are about the result of a round, for the lists and paces that it holds.
 - Nobody is dealt in twice. No animal gets two riders, and no rider gets two animals.
 - A rider's animal is on the carousel, on their list and within their reach.
@@ -81,66 +85,65 @@ reach, and plays the pace and the list with the highest total. With the chart ab
   animal too few. Whoever gets a seat stays in, and nobody who is out is dealt in again. Whoever is
   left standing is out, unless somebody had a list and nobody got a seat.
 - Three such rounds in a row put nobody out, and the fourth ends the game with nobody still in.
-  Leaving doesn't change that count, and each game starts from nothing. A game is never called off
+  Leaving doesn't change that count, and each game starts it at zero. A game is never called off
   in a round in which somebody got a seat.
 - Whatever its players do, a game that starts with N players has at most 4 × (N − 1) rounds.
 - A round's animals are the last round's, less just those that the attendant is said to take away.
 - Only players who are out have a vote, and no tune has more votes than the one that's played.
   A vote stands until the next round starts, unless the voter changes it or leaves.
-- A good list and pace go into the round, in place of that player's last. Nobody's list or departure
-  changes the stopping beat, or another player's clue, list, pace, mark or order in a tie.
+- A valid list and pace replace that player's last. Nobody's list or departure changes the stopping
+  beat, or another player's clue, list, pace, starting point or order in a tie.
 - Anyone who isn't still in a game can join the back of the line. No command, arrival or departure
   itself takes anyone else out of the line or the game.
-- A game that's under way has a deadline, which no command, arrival or departure puts off. When the
-  hall is told the time, it stops the music just if time is up or everyone has chosen, and ends a
-  break whose time is up. It's told the time before it deals with any command.
+- Each round and break has a deadline, which no command, arrival or departure puts off.
+- The server checks the clock before it acts on a command. At each check, it stops the music if time
+  is up or everyone has chosen, and never otherwise, and it ends a break whose time is up.
 
 **Computers.**
 - A computer is dealt a full list, and its list and pace are worked out from the picture, its place
   in it and its own clue alone. No guest's command, arrival or departure changes them.
 - `fill` joins the back of the line or keeps a guest's place, and replaces the size that they asked
-  for. It doesn't change anyone else's place or request, or the line at all for someone still in.
+  for. It changes nobody else's place or request. Someone who is still in a game can't get in line.
 - A game's players are the first ten in line, and then just enough computers to make up the largest
   size that those people asked for. If it has a computer, everyone who was in line is in it.
-- Once the hall has been told the time, any game that's still on has a person still in it.
+- After each check of the clock, any game that goes on has a person still in it.
 
 **Talk.**
-- What a guest says is written to the others as one line of printable ASCII, which begins with the
-  speaker's name and `says:`. It goes to every guest, unless they're still in a game and the speaker
-  isn't.
-- The hall's answer to a `say` changes no list, vote, place in line or deadline. Putting talk in a
-  guest's outbox neither cuts them off nor counts toward that.
-- The hall refuses a `say` just if it has the speaker down as heard less than two seconds before,
-  and then tells only them. The only command that starts a guest's wait is their own accepted `say`.
+- What a guest says is written as one line of printable ASCII, which begins with their name and
+  `says:`. It's addressed to every guest, except that those who are still in a game only hear each
+  other. It may not arrive, since a guest who is 64 KB behind misses it.
+- Talking must never change a list, a vote, a place in line or a deadline. It's proved that a `say`
+  itself changes none of them, and that talk doesn't count toward the 64 KB that disconnects a
+  guest. But minutes of heavy talk can still hold up a slow reader's commands and clue, or get them
+  disconnected, and so cost them their place (see REVIEWS.md).
+- An accepted `say` starts a two-second wait for that guest, and no other command does. A `say`
+  during the wait is refused, and nobody else hears of it. That nothing but leaving ends the wait
+  early is only tested.
 
 **Floods.**
-- No command, arrival or departure of someone who isn't still in a game writes to anyone who is.
-- Nobody enters the hall unless the limit on visits has allowed it. A visit is counted against the
-  address that the connection comes from.
-- Once a connection has been handed its guest's last mail, it takes no more mail and no more
-  commands.
+- Those who are still in a game are sent nothing when anyone else arrives, leaves or types a
+  command.
+- Each arrival is counted against the address that it comes from, and nobody gets in once that
+  address is over its limit.
+- Once a guest is told that they've fallen too far behind, they get no more messages from the game,
+  and no more of their commands are read.
 
-**Secrets.** src/secrecy.stet proves these of the letters that the hall writes to each guest,
-whether they're playing, out or only watching.
-- Until the music stops, the letters are the same whatever the stopping beat is and whatever the
-  others' clues, lists and paces are. They show only the guest's own hand, and who has a list.
-  That covers the deal, every command and refusal, and guests who come and go. It takes the
-  guests to say the same things either way, since a player is free to tell.
+**Secrets.** These hold for every guest, whether they're playing, out or only watching.
+- Until the music stops, nothing that a guest is told depends on the stopping beat or on anyone
+  else's clue, list or pace, apart from their own clue and who has a list. That covers the deal,
+  every command and refusal, and guests who come and go. Players can still tell secrets with `say`.
 - The picture is drawn from one random generator, and the stopping beat from another. Both get new
   seeds from the system for every deal.
 
-The proofs are about calls that return, so they don't rule out a panic. They say nothing of how long
-a reply takes, and they trust the system's random numbers.
-
 ## What's only tested
-- Reading commands, telling the hall who typed them, passing votes on to the game, and delivering
-  each letter to the right connection.
+- Reading commands, knowing who typed them, passing votes on to the game, and delivering each
+  message to the right connection.
 - That a visit sends the other guests only a few lines besides its talk, and that a full hall can
   still come in at once. That one address can come in while another is refused.
-- That a guest who falls 64 KB behind, not counting talk, is told so in their last mail, and is then
-  disconnected and gone from the hall.
-- Tidying the spaces in what's said, and that a guest's wait lasts its two seconds or until they
-  leave. That talk is marked as talk, so that a flood of it leaves a slow reader in line.
+- That a guest who falls 64 KB behind, not counting talk, is told so, and is then disconnected and
+  gone from the hall.
+- Tidying the spaces in what's said, and that a slow reader stays in line through a flood of talk
+  that lasts under a minute.
 - Putting clues, pictures, charts and results into words, naming the winner, and counting votes.
   That includes the warning before a game is called off, and the line that says it has been.
   A referee that shares no code with the server judges whole games from what every guest sees,
