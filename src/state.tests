@@ -1,4 +1,5 @@
 import ./command { Request }
+import ./talk
 
 test "a guest who falls far behind is cut off, and the others still get their mail"
     with Shared = new(Timing { gathering: 30s, choosing: 60s, pause: 15s }) {
@@ -64,4 +65,40 @@ test "players who leave after the deadline don't hand the game to the last one"
   _ = tasks.sleep(62s)
   guests.truncate(1)
   expect take_outbox(guests[0].name).text.contains("Nobody wins this game.")
+}
+
+// Runs `work` under these limits, as the listener runs a connection. Returns false if it's stopped.
+fn runs_to_its_end(limits: tasks.Limits, work: concurrent fn()) -> Bool {
+  tasks.isolated(limits, work) catch tasks.StopReport(_) { return false }
+  true
+}
+
+fn join_onlookers(count: Size) -> List<Guest> {
+  var guests = List<Guest>()
+  for number in 0..count { guests.push(join("onlooker{number}")) }
+  for guest in guests { _ = take_outbox(guest.name) }
+  guests
+}
+
+// Sends each of these guests up to `size` bytes, in lines of one size.
+fn pile_up_mail(guests: [Guest], size: Size, line_size: Size, is_talk: Bool) {
+  for guest in guests {
+    letter = Letter { to: guest.name, text: "x".repeat(line_size - 1), is_talk }
+    shared_state.change(Shared, (state, _) => {
+      edit outbox = state.outboxes.get_or_insert(letter.to, Outbox {})
+      for _ in 0..size / line_size { outbox.add(letter) }
+    })
+  }
+}
+
+test "a guest gets in line though 94 onlookers are as far behind as they can be"
+    with Shared = new(Timing { gathering: 30s, choosing: 60s, pause: 15s }) {
+  ann = join("ann")
+  onlookers = join_onlookers(94)
+  for is_talk in [true, false] { pile_up_mail(onlookers, 65_000, 100, is_talk) }
+  expect runs_to_its_end(talk.options.limits, () => {
+    change_hall((hall, now) => hall.handle(ann.name, :ready, now))
+  })
+
+  expect take_outbox(ann.name).text.contains("ann is ready for the next game (1 in line")
 }
