@@ -1,3 +1,4 @@
+import sim
 import ./command { Request }
 import ./talk
 
@@ -101,4 +102,17 @@ test "a guest gets in line though 94 onlookers are as far behind as they can be"
   })
 
   expect take_outbox(ann.name).text.contains("ann is ready for the next game (1 in line")
+}
+
+test "a guest whose connection runs out of memory in a crowded hall can come back"
+    with Shared = new(Timing { gathering: 30s, choosing: 60s, pause: 15s }) {
+  sim.allow_panics(1)
+  onlookers = join_onlookers(94)
+  expect not runs_to_its_end(talk.options.limits, () => {
+    ann = join("ann")
+    for is_talk in [true, false] { pile_up_mail(onlookers, 65_000, 100, is_talk) }
+    Log.line("{ann.name.repeat(talk.options.limits.memory).size}")
+  })
+
+  expect join("ann").name == "ann"
 }
