@@ -70,7 +70,7 @@ test "players who leave after the deadline don't hand the game to the last one"
 
 // Runs `work` under these limits, as the listener runs a connection. Returns false if it's stopped.
 fn runs_to_its_end(limits: tasks.Limits, work: concurrent fn()) -> Bool {
-  tasks.isolated(limits, work) catch tasks.StopReport(_) { return false }
+  tasks.isolated(limits, count_frozen: false, work) catch tasks.StopReport(_) { return false }
   true
 }
 
@@ -115,4 +115,68 @@ test "a guest whose connection runs out of memory in a crowded hall can come bac
   })
 
   expect join("ann").name == "ann"
+}
+
+type Shortfall = Int where 0 <= it <= 65_536
+type LineSize = Int where 50 <= it <= 4000
+
+// How far behind some guests are. A shortfall is how much more would fit.
+data Backlog { talk_shortfall: Shortfall, news_shortfall: Shortfall, line_size: LineSize }
+
+fn Backlog.pile_up(self, guests: [Guest]) {
+  pile_up_mail(guests, 65_536 - @talk_shortfall, @line_size, is_talk: true)
+  pile_up_mail(guests, 65_536 - @news_shortfall, @line_size, is_talk: false)
+}
+
+test "however far behind the others are, whatever a guest does takes an eighth of their memory" (
+  backlog: Backlog,
+  is_in_game: Bool,
+  requests: List<Request>,
+) with Shared = new(Timing { gathering: 30s, choosing: 60s, pause: 15s }) {
+  var guests = start_game()
+  if not is_in_game { guests.truncate(1) }
+  onlookers = join_onlookers(95)
+  backlog.pile_up(onlookers)
+  expect runs_to_its_end(tasks.Limits { memory: talk.options.limits.memory / 8 }, () => {
+    visitor = join("visitor")
+    for request in requests {
+      change_hall((hall, now) => hall.handle(visitor.name, request, now))
+      change_hall((hall, now) => hall.handle(guests[0].name, request, now))
+    }
+  })
+}
+
+type Ending = returns | fails_to_read | panics | runs_out_of_memory
+
+test "however a connection's task ends, its guest is gone from the hall, the line and the game"
+    with Shared = new(Timing { gathering: 30s, choosing: 60s, pause: 15s }) {
+  ending = each(Ending.all)
+  status = each("", " (ready)", " (playing)")
+  if ending is :panics | :runs_out_of_memory { sim.allow_panics(1) }
+  dee = join("dee")
+  onlookers = join_onlookers(98)
+  _ = tasks.isolated(talk.options.limits, count_frozen: false, () => {
+    ann = join("ann")
+    if status != "" {
+      change_hall((hall, now) => hall.handle(ann.name, :fill(4), now))
+    }
+
+    if status == " (playing)" { _ = tasks.sleep(30s) }
+    expect who(dee).contains(", ann{status}")
+    Backlog { talk_shortfall: 0, news_shortfall: 4000, line_size: 1000 }.pile_up(onlookers)
+    match ending {
+      :returns => {}
+      :fails_to_read => fail NoAnswer {}
+      :panics => panic("a bug")
+      :runs_out_of_memory => Log.line("{ann.name.repeat(talk.options.limits.memory).size}")
+    }
+  }) catch _ {}
+
+  expect who(dee) == "Here: dee, {onlookers.map(guest => guest.name).join(", ")}."
+  expect join("ann").name == "ann"
+}
+
+fn who(guest: Guest) -> Text {
+  change_hall((hall, now) => hall.handle(guest.name, :who, now))
+  take_outbox(guest.name).text.lines().last() else panic("there's no answer")
 }
