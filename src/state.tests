@@ -8,13 +8,13 @@ test "a guest who falls far behind is cut off, and the others still get their ma
   bob = join("bob")
   for _ in 0..3000 {
     _ = join("visitor")
-    expect take_outbox(ann.name).text.ends_with("visitor arrives.\nvisitor leaves.\n")
+    expect take_outbox(ann.name).text().ends_with("visitor arrives.\nvisitor leaves.\n")
   }
 
   outbox = take_outbox(bob.name)
-  expect outbox.is_last and outbox.text.ends_with("\nYou fell too far behind.\n")
-  expect outbox.text.size < max_outbox_size + 100
-  expect not has_mail("visitor")
+  expect outbox.is_last and outbox.text().ends_with("\nYou fell too far behind.\n")
+  expect outbox.text().size < max_outbox_size + 100
+  expect not shared_state.read(Shared, state => state.outboxes.has("visitor"))
 }
 
 test "a guest who is far behind misses whole lines of talk, and has as much room as ever for news"
@@ -25,7 +25,7 @@ test "a guest who is far behind misses whole lines of talk, and has as much room
   line = "ann says: {"x".repeat(120)}\n"
   for _ in 0..600 {
     change_hall((hall, now) => hall.handle(ann.name, :say("x".repeat(120)), now))
-    expect take_outbox(ann.name).text.ends_with(line)
+    expect take_outbox(ann.name).text().ends_with(line)
     _ = tasks.sleep(2s)
   }
 
@@ -34,7 +34,7 @@ test "a guest who is far behind misses whole lines of talk, and has as much room
   is_one_too_many = each(false, true)
   for _ in 0..visits + Int(is_one_too_many) { _ = join("visitor") }
   outbox = take_outbox(bob.name)
-  expect outbox.text.starts_with(line.repeat(max_outbox_size / line.size) + visit.repeat(visits))
+  expect outbox.text().starts_with(line.repeat(max_outbox_size / line.size) + visit.repeat(visits))
   expect outbox.is_last == is_one_too_many
 }
 
@@ -56,7 +56,7 @@ test "a command that comes after the deadline finds that the music has stopped"
   _ = tasks.sleep(62s)
   request = each(Request.look, Request.try_for([:bear], :steady))
   change_hall((hall, now) => hall.handle(guests[0].name, request, now))
-  heard = take_outbox(guests[0].name).text
+  heard = take_outbox(guests[0].name).text()
   expect heard.starts_with("\n*** The music stops") and heard.contains("ann just keeps walking.")
 }
 
@@ -65,7 +65,7 @@ test "players who leave after the deadline don't hand the game to the last one"
   var guests = start_game()
   _ = tasks.sleep(62s)
   guests.truncate(1)
-  expect take_outbox(guests[0].name).text.contains("Nobody wins this game.")
+  expect take_outbox(guests[0].name).text().contains("Nobody wins this game.")
 }
 
 // Runs `work` under these limits, as the listener runs a connection. Returns false if it's stopped.
@@ -86,7 +86,7 @@ fn pile_up_mail(guests: [Guest], size: Size, line_size: Size, is_talk: Bool) {
   for guest in guests {
     letter = Letter { to: guest.name, text: "x".repeat(line_size - 1), is_talk }
     shared_state.change(Shared, (state, _) => {
-      edit outbox = state.outboxes.get_or_insert(letter.to, Outbox {})
+      edit outbox = state.outboxes.at_to_edit(letter.to)
       for _ in 0..size / line_size { outbox.add(letter) }
     })
   }
@@ -101,7 +101,7 @@ test "a guest gets in line though 94 onlookers are as far behind as they can be"
     change_hall((hall, now) => hall.handle(ann.name, :ready, now))
   })
 
-  expect take_outbox(ann.name).text.contains("ann is ready for the next game (1 in line")
+  expect take_outbox(ann.name).text().contains("ann is ready for the next game (1 in line")
 }
 
 test "a guest whose connection runs out of memory in a crowded hall can come back"
@@ -178,5 +178,5 @@ test "however a connection's task ends, its guest is gone from the hall, the lin
 
 fn who(guest: Guest) -> Text {
   change_hall((hall, now) => hall.handle(guest.name, :who, now))
-  take_outbox(guest.name).text.lines().last() else panic("there's no answer")
+  take_outbox(guest.name).text().lines().last() else panic("there's no answer")
 }

@@ -30,7 +30,7 @@ pub fn handle_connection(edit connection: listener.Connection) {
   connection.idle_timeout = guest_idle_timeout
   loop {
     outbox = state.take_outbox(guest.name)
-    connection.send(outbox.text)
+    connection.send(outbox.text())
     if outbox.is_last { return }
 
     line = next_line(edit connection, guest.name) else continue
