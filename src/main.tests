@@ -482,6 +482,57 @@ test "a flood of talk can't cost a slow reader their place in line" with scenari
   })
 }
 
+fn join_onlookers(count: Size) -> List<Text> {
+  names: List<Text> = List.filled_by(count, number => "onlooker{number.zero_pad(4)}")
+  for name in names { join(name) }
+  names
+}
+
+// Each of these guests says as much as they may, and reads all that they're sent.
+fn chatter(names: [Text], time: Duration) {
+  since = checkpoint().at
+  for turn in 1..=time.ms() / 2050 {
+    _ = tasks.map(names, name => send(name, "say {"x".repeat(120)}\n"))
+    wait_until(since, turn * 2050ms)
+  }
+}
+
+// Connects under a name, for a test that sets the pace of reading itself.
+fn join_by_socket(name: Str) -> net.Conn {
+  socket = net.connect("127.0.0.1", scenarios.port)
+  socket.add("{name}\n")
+  wait(100ms)
+  socket
+}
+
+// Reads this many bytes every quarter second, until it's canceled.
+fn read_slowly(socket: net.Conn, size: Size) {
+  var heard = List<u8>()
+  while tasks.sleep(250ms) is :woke {
+    if size > 0 { _ = Net.read(socket, edit heard, size) }
+  }
+}
+
+test "talk doesn't let anyone get in line ahead of a slow reader" with scenarios {
+  set_time_limit(120s)
+  with_server(() => {
+    ann = join_by_socket("ann")
+    join("bob")
+    onlookers = join_onlookers(90)
+    tasks.cancel_when(
+      () => {
+        chatter(onlookers + ["bob"], 150s)
+        ann.add("ready\n")
+        wait(1s)
+        expect receive("bob") == "ann is ready for the next game (1 in line, 4 needed).\n"
+        wait(4s)
+        expect send("bob", "ready\n").starts_with("bob is ready for the next game (2 in line")
+      },
+      () => read_slowly(ann, 512),
+    )
+  })
+}
+
 test "the first deal is different each time that the server starts" with scenarios {
   with_server(() => {
     var pictures = Set<Text>(), stops = Set<Text>()
