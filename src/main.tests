@@ -533,6 +533,48 @@ test "talk doesn't let anyone get in line ahead of a slow reader" with scenarios
   })
 }
 
+test "however much talk a guest has yet to read, what they do takes effect within a second"
+    with scenarios {
+  set_time_limit(120s)
+
+  // With no line, ann closes her sending side.
+  (line, effect) = each(
+    (some("try bear"), "ann has chosen."),
+    (some("vote galop"), "chosen with 1 vote."),
+    (some("ready"), "ann is ready for the next game"),
+    (some("fill"), "ann asks for computer players."),
+    (some("quit"), "ann leaves."),
+    (none, "ann leaves."),
+  )
+  talk_time = each(150s, 5m)
+  with_server(() => {
+    phase = talk_time + 10s
+    start(["--listen", "127.0.0.1:8090", "--choosing", "{phase}", "--pause", "{phase}"])
+    join("wes")
+    ann = join_by_socket("ann")
+    players = join_onlookers(9)
+    ann.add("ready\n")
+    for name in players { _ = send(name, "ready\n") }
+    since = checkpoint().at
+
+    // Each list is a whole ring, so at least three get a seat.
+    for place, name in players {
+      _ = send(name, "try {["b e h", "c f l", "d g s"][place % 3]}\n")
+    }
+
+    // Unless she's to give a list, she goes out for want of one, and the talk is in the break.
+    phases = if line == "try bear" { 1 } else { 2 }
+    wait((phases - 1) * phase)
+    tasks.cancel_when(() => chatter(players + ["wes"], talk_time), () => read_slowly(ann, 25))
+    ann.add("help\nlook\nwho\ndance\nsay hi\nsay hi\n{"x".repeat(300)}\n")
+    wait_until(since, phases * phase - 1.2s)
+    _ = receive("wes")
+    if line is some(text) { ann.add("{text}\n") } else { Net.shutdown(ann) }
+    wait(1s)
+    expect receive("wes").contains(effect)
+  })
+}
+
 test "the first deal is different each time that the server starts" with scenarios {
   with_server(() => {
     var pictures = Set<Text>(), stops = Set<Text>()
