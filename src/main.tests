@@ -63,6 +63,17 @@ test "a slip of the keyboard doesn't disconnect a guest" with scenarios {
   })
 }
 
+test "a client partway through a line that's too long is told nothing until it ends the line"
+    with scenarios {
+  with_server(() => {
+    for name in ["bob", "ann"] { join(name) }
+    expect send("ann", "who\n{"x".repeat(300)}") == "Here: bob, ann.\n"
+    _ = send("bob", "say hi\n")
+    expect receive("ann") == ""
+    expect send("ann", "\n") == "! That line is too long.\nbob says: hi\n"
+  })
+}
+
 test "the hall turns away the guest after the hundredth" with scenarios {
   with_server(() => {
     for number in 0..100 { join("guest{number}") }
@@ -572,6 +583,44 @@ test "however much talk a guest has yet to read, what they do takes effect withi
     if line is some(text) { ann.add("{text}\n") } else { Net.shutdown(ann) }
     wait(1s)
     expect receive("wes").contains(effect)
+  })
+}
+
+fn read_to_the_end(socket: net.Conn) -> Text {
+  var heard = ""
+  while socket.next() is some(bytes) { heard.add(bytes.utf8_lossy()) }
+  heard
+}
+
+test "a client that sends all of its commands before it reads gets each answer, in order"
+    with scenarios {
+  has_quit = each(true, false)
+  with_server(() => {
+    join("ann")
+    commands = "help\ndance\n{"x".repeat(300)}\nwho\n"
+    answers = send("ann", commands)
+    _ = send("ann", "quit\n")
+
+    // The network holds the first lot of answers, the outbox the second, and neither the third.
+    for times in [1, 70, 200] {
+      ann = join_by_socket("ann")
+      _ = ann.next()
+      ann.add(commands.repeat(times))
+      if has_quit { ann.add("quit\n") } else { Net.shutdown(ann) }
+      wait(30s)
+      expect read_to_the_end(ann)
+        == answers.repeat(times) + if has_quit { "Goodbye.\n" } else { "" }
+    }
+  })
+}
+
+test "guests who all talk and quit at once are each told goodbye last" with scenarios {
+  with_server(() => {
+    for name in four { join(name) }
+    replies = simulate(only: [], () => tasks.map(four, name => send(name, "say bye\nquit\n")))
+    for place, reply in replies {
+      expect reply.count("{four[place]} says: bye\n") == 1 and reply.ends_with("\nGoodbye.\n")
+    }
   })
 }
 

@@ -24,7 +24,7 @@ test "a guest who is far behind misses whole lines of talk, and has as much room
   _ = take_outbox(bob.name)
   line = "ann says: {"x".repeat(120)}\n"
   for _ in 0..600 {
-    change_hall((hall, now) => hall.handle(ann.name, :say("x".repeat(120)), now))
+    ask(ann.name, :say("x".repeat(120)))
     expect take_outbox(ann.name).text().ends_with(line)
     _ = tasks.sleep(2s)
   }
@@ -42,9 +42,7 @@ test "a guest who is far behind misses whole lines of talk, and has as much room
 fn start_game() -> List<Guest> {
   var guests = List<Guest>()
   for name in ["ann", "bob", "cy", "dee"] { guests.push(join(name)) }
-  for guest in guests {
-    change_hall((hall, now) => hall.handle(guest.name, :ready, now))
-  }
+  for guest in guests { ask(guest.name, :ready) }
 
   guests
 }
@@ -55,7 +53,7 @@ test "a command that comes after the deadline finds that the music has stopped"
   _ = take_outbox("ann")
   _ = tasks.sleep(62s)
   request = each(Request.look, Request.try_for([:bear], :steady))
-  change_hall((hall, now) => hall.handle(guests[0].name, request, now))
+  ask(guests[0].name, request)
   heard = take_outbox(guests[0].name).text()
   expect heard.starts_with("\n*** The music stops") and heard.contains("ann just keeps walking.")
 }
@@ -97,9 +95,7 @@ test "a guest gets in line though 94 onlookers are as far behind as they can be"
   ann = join("ann")
   onlookers = join_onlookers(94)
   for is_talk in [true, false] { pile_up_mail(onlookers, 65_000, 100, is_talk) }
-  expect runs_to_its_end(talk.options.limits, () => {
-    change_hall((hall, now) => hall.handle(ann.name, :ready, now))
-  })
+  expect runs_to_its_end(talk.options.limits, () => { ask(ann.name, :ready) })
 
   expect take_outbox(ann.name).text().contains("ann is ready for the next game (1 in line")
 }
@@ -140,8 +136,8 @@ test "however far behind the others are, whatever a guest does takes an eighth o
   expect runs_to_its_end(tasks.Limits { memory: talk.options.limits.memory / 8 }, () => {
     visitor = join("visitor")
     for request in requests {
-      change_hall((hall, now) => hall.handle(visitor.name, request, now))
-      change_hall((hall, now) => hall.handle(guests[0].name, request, now))
+      ask(visitor.name, request)
+      ask(guests[0].name, request)
     }
   })
 }
@@ -157,9 +153,7 @@ test "however a connection's task ends, its guest is gone from the hall, the lin
   onlookers = join_onlookers(98)
   _ = tasks.isolated(talk.options.limits, count_frozen: false, () => {
     ann = join("ann")
-    if status != "" {
-      change_hall((hall, now) => hall.handle(ann.name, :fill(4), now))
-    }
+    if status != "" { ask(ann.name, :fill(4)) }
 
     if status == " (playing)" { _ = tasks.sleep(30s) }
     expect who(dee).contains(", ann{status}")
@@ -177,6 +171,6 @@ test "however a connection's task ends, its guest is gone from the hall, the lin
 }
 
 fn who(guest: Guest) -> Text {
-  change_hall((hall, now) => hall.handle(guest.name, :who, now))
+  ask(guest.name, :who)
   take_outbox(guest.name).text().lines().last() else panic("there's no answer")
 }

@@ -9,6 +9,7 @@ import ./screen
 import ./state { Guest }
 
 const max_line_size = 256
+const too_long = "! That line is too long."
 const guest_idle_timeout = 1h  // This is long enough to watch a whole game in silence.
 
 // Other guests hear of each visit, so an address may only make so many. A whole hall can still come
@@ -17,35 +18,99 @@ const visits = rate.Rate { name: "visits", n: 1, per: 1s, burst: 2 * max_guests 
 
 pub const options: listener.Options = listener.Options {
   shutdown_timeout: 4s,
+  memory_per_connection: 256 << 10,  // A guest who has left may still have this much mail to read.
   limits: tasks.Limits { cpu: :per_slice(10s), memory: 16 << 20 },
 }
 
 pub fn handle_connection(edit connection: listener.Connection) {
-  // Once a guest has been handed their last mail, they get no more, and nothing more is read.
-  claim after state.take_outbox(_) returned outbox {
-    if outbox.is_last { state.take_outbox never called and next_line never called }
-  }
-
   guest = ask_name(edit connection) else return
   connection.idle_timeout = guest_idle_timeout
-  loop {
-    outbox = state.take_outbox(guest.name)
-    connection.send(outbox.text())
-    if outbox.is_last { return }
+  connection.flush()  // Mail goes straight to the socket, and mustn't overtake the welcome.
+  var unsent = List<u8>()
+  has_quit = serve_guest(edit connection, guest.name, edit unsent) catch reason {
+    if reason is not :aborted { see_out(edit connection, guest, unsent) }
+    fail reason
+  }
 
-    line = next_line(edit connection, guest.name) else continue
+  if has_quit {
+    see_out(edit connection, guest, unsent)
+    connection.send("Goodbye.\n")
+  } else if not unsent.is_empty() {
+    fail listener.EndReason.aborted
+  }
+}
+
+// Sends the rest of a guest's mail. They leave the hall first, since they may be slow to read it.
+fn see_out(edit connection: listener.Connection, take guest: Guest, take unsent: List<u8>) {
+  unsent.extend(state.take_outbox(guest.name).text())
+  _ = take guest
+  if unsent.is_empty() { return }
+  connection.send(unsent)
+  connection.flush()
+  connection.mark_idle()
+}
+
+// Mail is sent by a task of its own, so that commands don't wait for it to be read. `unsent` is
+// what that task has taken from the outbox and not yet sent. Returns whether the guest quit.
+fn serve_guest(edit connection: listener.Connection, name: Name, edit unsent: List<u8>) -> Bool {
+  socket = connection.socket
+  loop {
+    return tasks.cancel_when_with(
+      edit unsent,
+      () => take_commands(edit connection, name),
+      bytes => send_mail(socket, name, edit bytes),
+    ) catch :too_long {
+      connection.skip_line()
+
+      // For a guest who had kept up, this comes before the mail that arrived during the line.
+      if unsent.is_empty() { unsent.extend("{too_long}\n") } else { state.answer(name, too_long) }
+      continue
+    }
+  }
+}
+
+// Returns once the guest's last mail is sent, a write times out or this is canceled.
+fn send_mail(socket: net.ConnId, name: Name, edit unsent: List<u8>) {
+  var is_last = false
+  loop {
+    (outcome, sent) = net.write_counted(socket, unsent, options.write_timeout)
+
+    // If the client has gone, its mail is dropped, but the commands that it sent still count.
+    unsent.remove_range(0, if outcome is :closed { unsent.size } else { sent })
+    if is_last or not unsent.is_empty() { return }
+    if not state.mail_for(name).wait_until(forever, () => state.has_mail(name)) { return }
+
+    outbox = state.take_outbox(name)
+    unsent.extend(outbox.text())
+    is_last = outbox.is_last
+  }
+}
+
+// Returns true once the guest quits, or false if it's canceled while they're too far behind.
+fn take_commands(edit connection: listener.Connection, name: Name) -> Bool {
+  // Nothing is done for a guest who is too far behind, which includes one who has been told so.
+  claim before state.ask(asker, _) { last wait_until_caught_up(asker) returned true }
+
+  loop {
+    line = next_line(edit connection, name) else []
+    if not wait_until_caught_up(name, forever) { return false }
     if line.trim().is_empty() { continue }
     typed = command.parse(line) catch mistake {
-      connection.send("! {mistake.advice}\n")
+      state.answer(name, "! {mistake.advice}")
       continue
     }
 
     match typed {
-      :request(request) => state.change_hall((hall, now) => hall.handle(guest.name, request, now))
-      :help => connection.send("{screen.help()}\n")
-      :quit => return connection.send("Goodbye.\n")
+      :request(request) => state.ask(name, request)
+      :help => state.answer(name, screen.help())
+      :quit => return true
     }
   }
+}
+
+// Returns false if the time runs out or this is canceled.
+fn wait_until_caught_up(name: Name, timeout: Duration) -> Bool {
+  state.backlog_of(name).wait_until(timeout, () => not state.is_too_far_behind(name))
 }
 
 // Returns none if there's no room for another guest.
@@ -86,25 +151,21 @@ fn ask_name(edit connection: listener.Connection) -> Guest? {
   }
 }
 
-// Returns none if there's mail to send first, or if the line was too long.
+// Returns none if the guest falls too far behind first.
 fn next_line(edit connection: listener.Connection, name: Name) -> List<u8>? {
   connection.mark_idle()
   connection.read_line_or(
     max_line_size,
-    state.mail_for(name),
-    () => state.has_mail(name),
-  ) catch :too_long {
-    connection.skip_line()
-    connection.send("! That line is too long.\n")
-    none
-  }
+    state.backlog_of(name),
+    () => state.is_too_far_behind(name),
+  )
 }
 
 // The listener calls this whenever a connection ends, unless handle_connection returned normally.
 pub fn send_goodbye(socket: net.Conn, reason: listener.EndReason) {
   match reason {
     :full => _ = Net.write(socket, "! The fairground is full.\n")
-    :too_long => _ = Net.write(socket, "! That line is too long.\n")
+    :too_long => _ = Net.write(socket, "{too_long}\n")
     :idle => _ = Net.write(socket, "You've been quiet for too long. Goodbye.\n")
     :draining => _ = Net.write(socket, "The fairground is closing. Goodbye.\n")
     :stopped(_) | :closed | :aborted => {}
