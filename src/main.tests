@@ -524,6 +524,21 @@ fn read_slowly(socket: net.Conn, size: Size) {
   }
 }
 
+test "seven minutes of talk don't cost a slow or suspended reader their place" with scenarios {
+  set_time_limit(120s)
+  pace = each(125, 0)
+  with_server(() => {
+    ann = join_by_socket("ann")
+    ann.add("ready\n")
+    join("bob")
+    talkers = join_onlookers(20) + ["bob"]
+    tasks.cancel_when(() => chatter(talkers, 7m), () => read_slowly(ann, pace))
+    expect send("bob", "who\n").starts_with("Here: ann (ready), bob, ")
+    ann.add("who\nquit\n")
+    expect read_to_the_end(ann).contains("\nHere: ann (ready), bob, ")
+  })
+}
+
 test "talk doesn't let anyone get in line ahead of a slow reader" with scenarios {
   set_time_limit(120s)
   with_server(() => {
