@@ -168,21 +168,28 @@ test "a player who stops reading holds up nobody, and is cut off" with scenarios
   })
 }
 
+// Games in which nobody lists anything then go by fast enough to fill an outbox in a minute.
+fn start_with_quick_games() {
+  start(["--listen", "127.0.0.1:8090", "--gathering", "10ms", "--choosing", "10ms"])
+}
+
+// The four play until ann has been sent this much. An onlooker is sent all but her charts.
+fn play_quick_games(total_size: Size) {
+  var news_size = 0
+  while news_size < total_size {
+    for name in four { _ = write_bytes(name, "ready\n", 0s) }
+    for name in four[1..] { _ = receive(name) }
+    news_size += receive("ann").replace(hint, "").size  // The hint isn't sent to the others.
+  }
+}
+
 test "a guest who falls too far behind is told so, and disconnected" with scenarios {
   with_server(() => {
-    // Games in which nobody lists anything then go by fast enough to fill an outbox in a minute.
-    start(["--listen", "127.0.0.1:8090", "--gathering", "10ms", "--choosing", "10ms"])
+    start_with_quick_games()
     for name in four + ["slow"] { join(name) }
     since = checkpoint()
     _ = write_bytes("slow", "help\n".repeat(200), 0s)
-
-    var news_size = 0
-    while news_size < 100_000 {
-      for name in four { _ = write_bytes(name, "ready\n", 0s) }
-      for name in four[1..] { _ = receive(name) }
-      news_size += receive("ann").replace(hint, "").size  // The hint isn't sent to the others.
-    }
-
+    play_quick_games(100_000)
     expect checkpoint().at - since.at < 55_000
     expect send("ann", "who\n") == "Here: ann, bob, cy, dee, slow.\n"
     reply = write_bytes("slow", "", 1s)
@@ -536,6 +543,41 @@ test "seven minutes of talk don't cost a slow or suspended reader their place" w
     expect send("bob", "who\n").starts_with("Here: ann (ready), bob, ")
     ann.add("who\nquit\n")
     expect read_to_the_end(ann).contains("\nHere: ann (ready), bob, ")
+  })
+}
+
+test "a guest who has stopped reading stays for an hour, or for a minute once 64 KB behind"
+    with scenarios {
+  set_time_limit(120s)
+  (news_size, helps, is_too_much) = each(
+    (0, 0, false),
+    (60_000, 0, false),
+    (0, 50, false),
+    (100_000, 0, true),
+    (0, 70, true),
+    (60_000, 50, true),
+  )
+  unfinished_line = "x".repeat(each(0, 100, 300))
+  with_server(() => {
+    start_with_quick_games()
+    slow = join_by_socket("slow")
+    for name in four { join(name) }
+
+    // Talk fills the network in a little over four minutes, and the outbox in as many again.
+    since = checkpoint().at
+    chatter(four, 9m)
+    slow.add("{"help\n".repeat(helps)}{unfinished_line}")
+    play_quick_games(news_size)
+    if is_too_much {
+      wait(61s)
+    } else {
+      wait_until(since, 63m)
+      expect send("ann", "who\n") == "Here: slow, ann, bob, cy, dee.\n"
+      wait(2m)
+    }
+
+    expect send("ann", "who\n") == "slow leaves.\nHere: ann, bob, cy, dee.\n"
+    expect Net.peek(slow) is :broken
   })
 }
 
