@@ -566,12 +566,16 @@ test "a guest who has stopped reading stays for an hour, or for a minute once 64
     // Talk fills the network in a little over four minutes, and the outbox in as many again.
     since = checkpoint().at
     chatter(four, 9m)
-    slow.add("{"help\n".repeat(helps)}{unfinished_line}")
+    slow.add("who\n{"help\n".repeat(helps)}{unfinished_line}")
     play_quick_games(news_size)
     if is_too_much {
       wait(61s)
     } else {
-      wait_until(since, 63m)
+      wait(30m)
+      for name in four { _ = send(name, "who\n") }
+
+      // Nothing is sent during a line that's too long, which leaves only the hour of silence.
+      wait_until(since, if unfinished_line.size > 256 { 68m } else { 63m })
       expect send("ann", "who\n") == "Here: slow, ann, bob, cy, dee.\n"
       wait(2m)
     }
@@ -668,6 +672,19 @@ test "a client that sends all of its commands before it reads gets each answer, 
       expect read_to_the_end(ann)
         == answers.repeat(times) + if has_quit { "Goodbye.\n" } else { "" }
     }
+  })
+}
+
+test "a guest who keeps asking for more than they've read stays, so long as they read on"
+    with scenarios {
+  with_server(() => {
+    ann = join_by_socket("ann")
+    join("bob")
+    ann.add("help\n".repeat(1000))
+    tasks.cancel_when(() => wait(5m), () => read_slowly(ann, 512))
+    expect send("bob", "who\n") == "Here: ann, bob.\n"
+    _ = take ann
+    expect receive("bob") == "ann leaves.\n"
   })
 }
 

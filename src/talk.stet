@@ -10,7 +10,10 @@ import ./state { Guest }
 
 const max_line_size = 256
 const too_long = "! That line is too long."
-const guest_idle_timeout = 1h  // This is long enough to watch a whole game in silence.
+
+// How long a guest may go without typing, or without reading. It's enough to watch a whole game.
+const guest_timeout = 1h
+const time_to_catch_up = 1m  // for a guest who is too far behind
 
 // Other guests hear of each visit, so an address may only make so many. A whole hall can still come
 // in from one at once, with room for as many names again that turn out to be taken.
@@ -24,7 +27,7 @@ pub const options: listener.Options = listener.Options {
 
 pub fn handle_connection(edit connection: listener.Connection) {
   guest = ask_name(edit connection) else return
-  connection.idle_timeout = guest_idle_timeout
+  connection.idle_timeout = guest_timeout
   connection.flush()  // Mail goes straight to the socket, and mustn't overtake the welcome.
   var unsent = List<u8>()
   has_quit = serve_guest(edit connection, guest.name, edit unsent) catch reason {
@@ -50,9 +53,21 @@ fn see_out(edit connection: listener.Connection, take guest: Guest, take unsent:
   connection.mark_idle()
 }
 
+// Returns true if the guest quit, and false if they were cut off for not reading.
+fn serve_guest(edit connection: listener.Connection, name: Name, edit unsent: List<u8>) -> Bool {
+  tasks.cancel_when(
+    () => converse(edit connection, name, edit unsent),
+    () => wait_until_overdue(name),
+  ) catch :draining {
+    // Any read that's canceled fails in this way.
+    if listener.is_draining() { fail listener.EndReason.draining }
+    false
+  }
+}
+
 // Mail is sent by a task of its own, so that commands don't wait for it to be read. `unsent` is
 // what that task has taken from the outbox and not yet sent. Returns whether the guest quit.
-fn serve_guest(edit connection: listener.Connection, name: Name, edit unsent: List<u8>) -> Bool {
+fn converse(edit connection: listener.Connection, name: Name, edit unsent: List<u8>) -> Bool {
   socket = connection.socket
   loop {
     return tasks.cancel_when_with(
@@ -73,7 +88,7 @@ fn serve_guest(edit connection: listener.Connection, name: Name, edit unsent: Li
 fn send_mail(socket: net.ConnId, name: Name, edit unsent: List<u8>) {
   var is_last = false
   loop {
-    (outcome, sent) = net.write_counted(socket, unsent, options.write_timeout)
+    (outcome, sent) = net.write_counted(socket, unsent, guest_timeout)
 
     // If the client has gone, its mail is dropped, but the commands that it sent still count.
     unsent.remove_range(0, if outcome is :closed { unsent.size } else { sent })
@@ -105,6 +120,13 @@ fn take_commands(edit connection: listener.Connection, name: Name) -> Bool {
       :help => state.answer(name, screen.help())
       :quit => return true
     }
+  }
+}
+
+// Returns once the guest has been too far behind for too long, or this is canceled.
+fn wait_until_overdue(name: Name) {
+  while state.backlog_of(name).wait_until(forever, () => state.is_too_far_behind(name)) {
+    if not wait_until_caught_up(name, time_to_catch_up) { return }
   }
 }
 
