@@ -436,13 +436,18 @@ test "what players say is heard by all, and changes no list and no deadline" wit
   })
 }
 
-test "someone who is watching can't bury a player's clue with talk" with scenarios {
+test "someone who is watching can't bury a player's clue with talk, and is told so" with scenarios {
   with_server(() => {
     _ = start_game(four)
     for name in ["eve", "fay"] { join(name) }
-    expect send("eve", "say boo\n") == "fay arrives.\neve says: boo\n"
-    expect receive("fay") == "eve says: boo\n"
+    expect send("eve", "say Go bob!\n")
+      == "fay arrives.\neve says: Go bob!\nThose still in the game can't hear you.\n"
+    expect send("eve", "say again\n") == too_soon
+    expect receive("fay") == "eve says: Go bob!\n"
     for name in four { expect receive(name) == "" }
+
+    _ = write_bytes("ann", "say hi\n", 0s)
+    for name in four + ["eve", "fay"] { expect receive(name) == "ann says: hi\n" }
   })
 }
 
