@@ -125,7 +125,8 @@ pub fn Hall.handle(edit self, name: Name, request: Request, now: MonotonicTime) 
     identical(self, Hall { ..old self, last_spoke: @last_spoke, mail: @mail })
   }
 
-  // A `say` is heard unless it's too soon, and then only the speaker is told.
+  // A `say` is heard unless it's too soon, and then only the speaker is told. A speaker whom the
+  // players can't hear is told that too.
   claim if request is :say(speech) {
     every guest: Name {
       texts_for(guest, @mail)
@@ -133,7 +134,11 @@ pub fn Hall.handle(edit self, name: Name, request: Request, now: MonotonicTime) 
           + if (old self).must_wait(name, now) {
             if guest == name { [Text(too_soon_to_speak)] } else { [] }
           } else if @guests.has(guest) and (@is_playing(name) or not @is_playing(guest)) {
-            [screen.spoken_line(name, speech)]
+            if guest == name and @game is some(current) and not current.still_in.has(name) {
+              [screen.spoken_line(name, speech) + "\nThose still in the game can't hear you."]
+            } else {
+              [screen.spoken_line(name, speech)]
+            }
           } else {
             []
           }
