@@ -133,15 +133,14 @@ pub fn Hall.handle(edit self, name: Name, request: Request, now: MonotonicTime) 
         == texts_for(guest, old @mail)
           + if (old self).must_wait(name, now) {
             if guest == name { [Text(too_soon_to_speak)] } else { [] }
-          } else if @guests.has(guest) and (@is_playing(name) or not @is_playing(guest)) {
-            if guest == name and @game is some(current) and not current.still_in.has(name) {
-              [screen.spoken_line(name, speech) + "\nThose still in the game can't hear you."]
-            } else {
-              [screen.spoken_line(name, speech)]
-            }
-          } else {
-            []
-          }
+          } else if guest == name and @game is some(current) and not current.still_in.has(name) {
+            [screen.spoken_line(name, speech) + "\nThose still in the game can't hear you."]
+          } else if guest == name
+              or (@guests.has(guest) and (@is_playing(name) or not @is_playing(guest))) {
+                [screen.spoken_line(name, speech)]
+              } else {
+                []
+              }
     }
   }
 
@@ -276,7 +275,13 @@ fn Hall.say(edit self, name: Name, speech: Speech, now: MonotonicTime) {
   }
 
   @last_spoke[name] = now
-  @tell_news_of(name, screen.spoken_line(name, speech), is_talk: true)
+  line = screen.spoken_line(name, speech)
+  @tell_news_of(name, line, skipped: name, is_talk: true)
+
+  // It's one letter, so that a speaker who is far behind gets both lines or neither.
+  is_unheard = @game is not none and not @is_playing(name)
+  echo = if is_unheard { line + "\nThose still in the game can't hear you." } else { line }
+  @tell(name, echo, is_talk: true)
 }
 
 fn Hall.tell(edit self, name: Name, text: Str, is_talk: Bool = false) {

@@ -533,9 +533,11 @@ test "those who are still in don't hear someone who is out or watching, until th
   fair.heard = Map()
   names: List<Name> = ["ann", "bob", "wes"]
   for name in names { fair.ask(name, :say("hi")) }
-  all_three = "ann says: hi\nbob says: hi\nwes says: hi\n"
+  unheard = "Those still in the game can't hear you.\n"
   expect fair.read("ann") == "ann says: hi\n"
-  expect fair.read("bob") == all_three and fair.read("wes") == all_three and fair.heard.is_empty()
+  expect fair.read("bob") == "ann says: hi\nbob says: hi\n{unheard}wes says: hi\n"
+  expect fair.read("wes") == "ann says: hi\nbob says: hi\nwes says: hi\n{unheard}"
+  expect fair.heard.is_empty()
 
   while fair.hall.game is not none { fair.wait(60s) }
   fair.ask("wes", :say("Well played!"))

@@ -174,3 +174,20 @@ fn who(guest: Guest) -> Text {
   ask(guest.name, :who)
   take_outbox(guest.name).text().lines().last() else panic("there's no answer")
 }
+
+test "an onlooker who talks and doesn't read is told both lines or neither, and isn't cut off"
+    with Shared = new(Timing { gathering: 30s, choosing: 2h, pause: 15s }) {
+  players = start_game()
+  eve = join("eve")
+  _ = take_outbox(eve.name)
+  speech = "x".repeat(each(1, 60, 120))
+  for _ in 0..1800 {
+    ask(eve.name, :say(speech))
+    _ = tasks.sleep(2s)
+  }
+
+  lines = "eve says: {speech}\nThose still in the game can't hear you.\n"
+  expect not is_too_far_behind(eve.name)
+  expect take_outbox(eve.name).text() == lines.repeat(max_outbox_size / lines.size)
+  expect not take_outbox(players[0].name).text().contains("eve says")
+}
