@@ -339,6 +339,21 @@ test "someone who is alone can play three computers at once" with scenarios {
   })
 }
 
+test "with no game on the way, `look` says how to get one" with scenarios {
+  with_server(() => {
+    join("ann")
+    expect send("ann", "look\n")
+      == "A game needs 4 players, and has 0 so far. "
+        + "Type `ready` to get in line, or `fill` to play with computers.\n"
+    _ = send("ann", "ready\n")
+    expect send("ann", "look\n")
+      == "A game needs 4 players, and has 1 so far. Type `fill` to play with computers.\n"
+    join("bob")
+    _ = send("ann", "fill\n")
+    expect send("ann", "look\n") == "The game starts in 30 seconds.\n"
+  })
+}
+
 test "no guest can take a computer's name, and computers need no room in the hall" with scenarios {
   with_server(() => {
     expect send("guest0", "bot-ada\n")
