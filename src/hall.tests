@@ -312,6 +312,17 @@ test "the first three to get in line are each told about `fill`, once" {
   }
 }
 
+test "whoever is in line, `look` counts them, and offers just the commands that would be accepted" {
+  ready = each(0..4)
+  var fair = fair_with(1, guests: 4, ready)
+  name = guest(each(0..4))
+  (word, request) = each(("`ready`", Request.ready), ("`fill`", Request.fill(4)))
+  advice = fair.look(name)
+  fair.ask(name, request)
+  expect advice.contains(word) == not fair.read(name).starts_with("!")
+  expect advice.contains("has {ready} so far.")
+}
+
 fn asked_for(size: Int) -> Text {
   "You ask for a game of {size}, with computers in the empty places.\n"
 }
