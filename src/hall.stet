@@ -189,8 +189,11 @@ fn Hall.look(edit self, name: Name, now: MonotonicTime) {
   next = if @game is none { "The game" } else { "The next round" }
   @tell(name, match @deadline {
     some(time) => "{next} starts in {screen.seconds(time - now)}."
-    none =>
-      "A game needs {min_players} players who have typed `ready`, and has {@line.size} so far."
+    none => {
+      ready = if @is_in_line(name) { "" } else { "`ready` to get in line, or " }
+      "A game needs {min_players} players, and has {@line.size} so far. "
+        + "Type {ready}`fill` to play with computers."
+    }
   })
 }
 

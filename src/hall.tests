@@ -105,7 +105,8 @@ test "players hear when one of them leaves, and only the other guests hear of an
 
 test "look says what the hall is waiting for, and for how long" {
   var fair = fair_with(1, guests: 11, ready: 3)
-  expect fair.look(guest(0)) == "A game needs 4 players who have typed `ready`, and has 3 so far.\n"
+  expect fair.look(guest(0))
+    == "A game needs 4 players, and has 3 so far. Type `fill` to play with computers.\n"
   for number in 3..9 { fair.ask(guest(number), :ready) }
   fair.wait(29.5s)
   expect fair.look(guest(0)) == "The game starts in 1 second.\n"
