@@ -1,14 +1,10 @@
 # Notes
 
 ## Open questions about the spec
-- Should players hear those who are only watching, or are out? The ticket for `say` has every guest
-  told, but rule 9 says that nobody outside a game sends its players a message, and the ticket
-  doesn't lift it. So the rule stands: those who are still in only hear each other. Lifting it would
-  let onlookers scroll a player's clue away.
-- May a guest who is far behind miss some talk? The ticket has every guest told, but if talk counted
-  toward the 64 KB that disconnects a slow reader, it could cost them their list, vote or place in
-  line, against rule 16. So they miss it instead. A client that reads nothing at all for a minute is
-  still disconnected, even if all that's waiting is talk.
+- Should the hour without reading apply to a guest who keeps typing? It does today. TCP shows
+  reading only in steps of up to a few hundred KB, so a guest who reads less than a step in an hour
+  looks like one who has stopped. An hour of heavy talk then disconnects them, against rule 19.
+  Lifting it would let a client that never reads keep its place for as long as it types.
 
 ## Rules that must always hold
 1. No animal carries two riders, and no rider gets two animals.
@@ -31,6 +27,10 @@
 14. A computer never takes a place that a person in line could have had.
 15. Whatever I say reaches others as one line that begins with my name and `says:`.
 16. Talking never changes a list, a vote, a place in line or a deadline.
+17. No other guest, by leaving their messages unread, can get me disconnected.
+18. Once my connection has ended, for any reason, I'm gone from the hall and my name is free.
+19. However slowly I read, other people's talk never costs me a place in line, or a list or a vote
+    that I sent in time.
 
 ## Other rules
 - A server has one carousel, and room for 100 guests, not counting computers. Those who aren't
@@ -47,6 +47,8 @@
 - Any guest may `say` something at any time, and the server doesn't judge it. Every guest is told,
   the speaker too, except that those who are still in a game only hear each other. Nothing is kept
   for later arrivals, and computers neither talk nor listen.
+- The line that tells a speaker that the players can't hear them counts as talk. A speaker who is
+  far behind misses it along with their own line. A refused `say` doesn't bring it.
 - `say` may be in any case, and it takes a space after it, not a tab or a comma. Spaces at either
   end of the words are dropped and a run of them becomes one. What's left has to be 1 to 120
   printable ASCII characters, and that's checked before the wait.
@@ -61,6 +63,8 @@
   replaces the size, and tells only me. The request lapses when my game starts or I leave.
 - If my `ready` gets me into a line of fewer than four, none with a request, I'm told about `fill`.
   A `ready` that's refused brings no hint.
+- With no game on the way, `look` says how many are in line, and suggests `fill`, and also `ready`
+  if I'm not in line.
 - Computers are named, in order, bot-ada, bot-ben, bot-col, bot-dot, bot-eli, bot-fay, bot-gus,
   bot-hal and bot-ivy, which no guest can be. `who` lists them after the guests until their game
   ends. They play by the same rules as people, but never vote.
@@ -88,9 +92,13 @@
 - A round in which nobody had a list puts everyone out, and nobody wins.
 - Disconnecting forfeits the game, and coming back doesn't restore a place in it. If that leaves one
   player in, they win at once. Others' numbers close up, in the same order.
-- A client is disconnected after a minute of silence before it has a name, after an hour of silence
-  with one, or when it leaves 64 KB of messages waiting or reads nothing that's sent for a minute.
-  Talk doesn't count toward the 64 KB. A guest who has that much waiting, talk included, misses what
-  is said until they catch up.
+- A client is disconnected after a minute of silence, or of reading nothing that's sent, before it
+  has a name, and after an hour of either with one. A line over 256 bytes starts both hours again.
+- How far behind I am is what's waiting for me, beyond what the server has begun to send. At 64 KB,
+  talk included, I miss what's said. Over 64 KB, not counting talk, my commands wait, and I have a
+  minute to catch up or be disconnected. If that much is neither talk nor answers to my own lines,
+  I'm disconnected even if I do catch up, and told why.
+- If I quit or close my sending side, I leave the hall at once. I'm still sent what was waiting,
+  unless I go a minute without reading.
 - A refusal begins with `!`. A line over 256 bytes is refused as too long, even a `say`, and closes
   the connection if the client has no name yet.

@@ -12,8 +12,9 @@ in. `--choosing 60s`, `--pause 15s` and `--gathering 30s` set the time for a rou
 after it, and for more players to get ready. Nothing is saved.
 
 Before you open the server to strangers, know that one address may hold every place in the hall or
-in a game, since a party can share one. And although each address can only come in so often, someone
-with many addresses can still flood guests who aren't playing, and so get them disconnected.
+in a game, since a party can share one. A stranger who keeps coming and going can also flood guests
+who aren't playing with news: about 250 bytes a second from each address, after a first 50 KB.
+Unlike talk, that can get a guest disconnected, if they read so slowly that they fall 64 KB behind.
 There's no way to mute a guest, and one who reconnects may speak again at once.
 
 ## How to play
@@ -51,9 +52,22 @@ dropped, and speak once every two seconds. The server doesn't judge what's said,
 your clue away, or lie about it.
 
 Everyone hears the players, but those who are still in a game only hear each other, so that an
-onlooker can't scroll their clues away. Nothing is kept for guests who arrive later, and a guest
-whose client has fallen 64 KB behind misses what's said until it catches up. Computers neither talk
-nor listen.
+onlooker can't scroll their clues away. During a game, any other speaker is told
+`Those still in the game can't hear you.` after their own line. Nothing is kept for guests who
+arrive later. Computers neither talk nor listen.
+
+## Slow clients
+A `ready`, `fill`, `try` or `vote` takes effect within a second of reaching the server, however much
+talk you have yet to read. You may still see the answer, or your clue, late, behind what was sent
+before it. If you're 64 KB behind, you miss what's said until you catch up.
+
+Once you have a name, you're disconnected after an hour without typing, even in line, or an hour
+without reading. The network shows reading only in large steps, so a trickle can count as none. If
+you fall 64 KB behind, not counting talk, you're gone within about a minute, unless it's the answers
+to your own commands that put you there and you catch up in that time.
+
+A line can be up to 256 bytes. A client that's partway through a longer one is told nothing until it
+ends the line.
 
 ## Playing with computers
 `fill 6` gets you in line and asks for a game of six, with computers in the empty places. The size
@@ -111,11 +125,12 @@ nothing of how long anything takes, and they trust the system's random numbers.
 **Talk.**
 - What a guest says is written as one line of printable ASCII, which begins with their name and
   `says:`. It's addressed to every guest, except that those who are still in a game only hear each
-  other. It may not arrive, since a guest who is 64 KB behind misses it.
+  other. During a game, a speaker who isn't still in it is told that the players can't hear them,
+  and nobody else is. None of it need arrive, since a guest who is 64 KB behind misses it.
 - Talking must never change a list, a vote, a place in line or a deadline. It's proved that a `say`
   itself changes none of them, and that talk doesn't count toward the 64 KB that disconnects a
-  guest. But minutes of heavy talk can still hold up a slow reader's commands and clue, or get them
-  disconnected, and so cost them their place (see REVIEWS.md).
+  guest. That unread talk doesn't hold up a guest's commands, or get them disconnected within the
+  hour, is only tested.
 - An accepted `say` starts a two-second wait for that guest, and no other command does. A `say`
   during the wait is refused, and nobody else hears of it. That nothing but leaving ends the wait
   early is only tested.
@@ -125,8 +140,8 @@ nothing of how long anything takes, and they trust the system's random numbers.
   command.
 - Each arrival is counted against the address that it comes from, and nobody gets in once that
   address is over its limit.
-- Once a guest is told that they've fallen too far behind, they get no more messages from the game,
-  and no more of their commands are read.
+- Once a guest's mail says that they've fallen too far behind, nothing is added to it. Each of a
+  guest's requests is carried out only after a check that they aren't too far behind.
 
 **Secrets.** These hold for every guest, whether they're playing, out or only watching.
 - Until the music stops, nothing that a guest is told depends on the stopping beat or on anyone
@@ -140,10 +155,12 @@ nothing of how long anything takes, and they trust the system's random numbers.
   message to the right connection.
 - That a visit sends the other guests only a few lines besides its talk, and that a full hall can
   still come in at once. That one address can come in while another is refused.
-- That a guest who falls 64 KB behind, not counting talk, is told so, and is then disconnected and
-  gone from the hall.
-- Tidying the spaces in what's said, and that a slow reader stays in line through a flood of talk
-  that lasts under a minute.
+- That a guest who falls 64 KB behind, not counting talk, is gone from the hall in a minute, even if
+  they never read again. That a client which sends many commands at once gets each answer in order.
+- That guests who are far behind don't get anyone else's connection stopped for want of memory, and
+  that a guest is gone however their connection ends.
+- Tidying the spaces in what's said. That a slow or suspended reader stays in line through minutes
+  of talk, and that their commands take effect within a second.
 - Putting clues, pictures, charts and results into words, naming the winner, and counting votes.
   That includes the warning before a game is called off, and the line that says it has been.
   A referee that shares no code with the server judges whole games from what every guest sees,
@@ -156,7 +173,7 @@ nothing of how long anything takes, and they trust the system's random numbers.
   only by chance.
 - Starting a game from the line, waking up at a deadline, and players who act at once, fall silent,
   stop reading or disconnect. test/run.stet talks and plays on the built server with a full hall,
-  and plays nine computers.
+  plays nine computers, and plays on through 3,000 visits while 94 onlookers don't read.
 
 ## The code
 The rules are in src/carousel.stet, scramble.stet, clue.stet, round.stet and game.stet, and take

@@ -124,7 +124,7 @@ fn Backlog.pile_up(self, guests: [Guest]) {
   pile_up_mail(guests, 65_536 - @news_shortfall, @line_size, is_talk: false)
 }
 
-test "however far behind the others are, whatever a guest does takes an eighth of their memory" (
+test "however far behind the others are, whatever a guest does fits well within their memory" (
   backlog: Backlog,
   is_in_game: Bool,
   requests: List<Request>,

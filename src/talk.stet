@@ -103,7 +103,7 @@ fn send_mail(socket: net.ConnId, name: Name, edit unsent: List<u8>) {
 
 // Returns true once the guest quits, or false if it's canceled while they're too far behind.
 fn take_commands(edit connection: listener.Connection, name: Name) -> Bool {
-  // Nothing is done for a guest who is too far behind, which includes one who has been told so.
+  // No request is carried out for a guest who is too far behind, or has been told so.
   claim before state.ask(asker, _) { last wait_until_caught_up(asker) returned true }
 
   loop {
