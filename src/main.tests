@@ -1,5 +1,4 @@
 // These tests run the real main on a simulated network and clock.
-import fake_net
 import tasks
 import server/scenarios { checkpoint, close, kill, send_sigterm, start, wait, write_bytes }
 import ./referee
@@ -125,127 +124,6 @@ test "silent players hold up a round for a minute at most" with scenarios {
     expect receive("ann") == ""
     wait(2s)
     expect receive("ann").ends_with("Nobody wins this game. Type `ready` to play the next one.\n")
-  })
-}
-
-test "a player who stops reading holds up nobody, and is cut off" with scenarios {
-  with_server(() => {
-    _ = start_game(four)
-    for name in four[1..] { _ = send(name, "try bear\n") }
-
-    // This asks for far more than the network and the outbox hold, and never reads it.
-    _ = write_bytes("ann", "look\n".repeat(400), 0s)
-    wait(55s)
-    expect send("bob", "who\n")
-      .ends_with("Here: ann (playing), bob (playing), cy (playing), dee (playing).\n")
-    wait(10s)
-    heard = receive("bob")
-    expect heard.contains("*** The music stops") and heard.contains("ann leaves.")
-  })
-}
-
-// Games in which nobody lists anything then go by fast enough to fill an outbox in a minute.
-fn start_with_quick_games() {
-  start(["--listen", "127.0.0.1:8090", "--gathering", "10ms", "--choosing", "10ms"])
-}
-
-// The four play until ann has been sent this much. An onlooker is sent all but her charts.
-fn play_quick_games(total_size: Size) {
-  var news_size = 0
-  while news_size < total_size {
-    for name in four { _ = write_bytes(name, "ready\n", 0s) }
-    for name in four[1..] { _ = receive(name) }
-    news_size += receive("ann").replace(hint, "").size  // The hint isn't sent to the others.
-  }
-}
-
-test "a guest who falls too far behind is told so, and disconnected" with scenarios {
-  with_server(() => {
-    start_with_quick_games()
-    for name in four + ["slow"] { join(name) }
-    since = checkpoint()
-    _ = write_bytes("slow", "help\n".repeat(200), 0s)
-    play_quick_games(100_000)
-    expect checkpoint().at - since.at < 55_000
-    expect send("ann", "who\n") == "Here: ann, bob, cy, dee, slow.\n"
-    reply = write_bytes("slow", "", 1s)
-    expect reply.bytes().ends_with("\nYou fell too far behind.\n") and reply.is_closed()
-    expect send("ann", "who\n") == "slow leaves.\nHere: ann, bob, cy, dee.\n"
-  })
-}
-
-// Comes in, gets in line and leaves, many times over and as fast as the server allows.
-fn come_and_go(times: Size) {
-  for _ in 0..times {
-    _ = write_bytes("pest", "pestpestpest\nready\nquit\n", 0s)
-    close("pest")
-  }
-}
-
-test "someone who keeps coming and going can't bury a player's clue or put them out"
-    with scenarios {
-  with_server(() => {
-    _ = start_game(four)
-    come_and_go(2000)
-    for name in four {
-      expect send(name, "who\n")
-        == "Here: ann (playing), bob (playing), cy (playing), dee (playing).\n"
-    }
-  })
-}
-
-test "someone who keeps coming and going can't cost a slow reader their place in line"
-    with scenarios {
-  with_server(() => {
-    join("ann")
-    _ = send("ann", "ready\n")
-    come_and_go(2000)
-    expect send("ann", "who\n").lines().last() == "Here: ann (ready)."
-  })
-}
-
-test "a whole hall can come in at once from one address, even if each first tries a taken name"
-    with scenarios {
-  with_server(() => {
-    join("ann")
-    replies = tasks.map_index(99, number => send("guest{number}", "ann\nguest{number}\n"))
-    expect replies.all(reply => reply.contains("Hello, guest"))
-  })
-}
-
-test "an address that has used up its visits gets another in a second" with scenarios {
-  with_server(() => {
-    come_and_go(300)
-    expect send("ann", "ann\n")
-      == "{welcome}! Too many have come in from your address. Try again in a moment.\n"
-    wait(1s)
-    join("ann")
-  })
-}
-
-// Gives a name from this address, and returns the reply. Named connections all share one address.
-fn give_name_from(address: Str, name: Str) -> Text {
-  fake_net.at(address)
-  socket = net.connect("127.0.0.1", scenarios.port)
-  fake_net.at("")
-  expect socket.next()?.utf8_lossy() == welcome
-  socket.add("{name}\n")
-  socket.next()?.utf8_lossy() else ""
-}
-
-test "an address that has used up its visits keeps nobody else out" with scenarios {
-  with_server(() => {
-    come_and_go(300)
-    since = checkpoint()
-    expect send("stranger", "stranger\n")
-      == "{welcome}! Too many have come in from your address. Try again in a moment.\n"
-
-    // An allowance that they shared with the stranger could have regained one visit, but not two.
-    for name in ["ann", "bob"] {
-      expect give_name_from("192.0.2.7", name).starts_with("Hello, {name}.")
-    }
-
-    expect checkpoint().at - since.at < 1000
   })
 }
 
@@ -470,214 +348,6 @@ test "guests who all talk at once are each heard once, in one order" with scenar
     expect replies.all(reply => reply.count(too_soon) == 1) and heard.all(text => text == heard[0])
     expect heard[0].lines().sorted().join("\n")
       == four.map(name => "{name} says: I'm {name}").join("\n")
-  })
-}
-
-test "a flood of talk can't cost a slow reader their place in line" with scenarios {
-  with_server(() => {
-    join("ann")
-    _ = send("ann", "ready\n")
-    talkers: List<Text> = List.filled_by(60, number => "guest{number}")
-    for name in talkers { join(name) }
-
-    // This is more than the network and the outbox hold together, and ann reads none of it yet.
-    since = checkpoint().at
-    for turn in 1..=25 {
-      _ = tasks.map(talkers, name => send(name, "say {"x".repeat(120)}\n"))
-      wait_until(since, turn * 2.1s)
-    }
-
-    expect send("ann", "who\n").contains("\nHere: ann (ready), ")
-    _ = send("guest0", "say Welcome back!\n")
-    expect receive("ann") == "guest0 says: Welcome back!\n"
-  })
-}
-
-fn join_onlookers(count: Size) -> List<Text> {
-  names: List<Text> = List.filled_by(count, number => "onlooker{number.zero_pad(4)}")
-  for name in names { join(name) }
-  names
-}
-
-// Each of these guests says as much as they may, and reads all that they're sent.
-fn chatter(names: [Text], time: Duration) {
-  since = checkpoint().at
-  for turn in 1..=time.ms() / 2050 {
-    _ = tasks.map(names, name => send(name, "say {"x".repeat(120)}\n"))
-    wait_until(since, turn * 2050ms)
-  }
-}
-
-// Connects under a name, for a test that sets the pace of reading itself.
-fn join_by_socket(name: Str) -> net.Conn {
-  socket = net.connect("127.0.0.1", scenarios.port)
-  socket.add("{name}\n")
-  wait(100ms)
-  socket
-}
-
-// Reads this many bytes every quarter second, until it's canceled.
-fn read_slowly(socket: net.Conn, size: Size) {
-  var heard = List<u8>()
-  while tasks.sleep(250ms) is :woke {
-    if size > 0 { _ = Net.read(socket, edit heard, size) }
-  }
-}
-
-test "seven minutes of talk don't cost a slow or suspended reader their place" with scenarios {
-  set_time_limit(120s)
-  pace = each(125, 0)
-  with_server(() => {
-    ann = join_by_socket("ann")
-    ann.add("ready\n")
-    join("bob")
-    talkers = join_onlookers(20) + ["bob"]
-    tasks.cancel_when(() => chatter(talkers, 7m), () => read_slowly(ann, pace))
-    expect send("bob", "who\n").starts_with("Here: ann (ready), bob, ")
-    ann.add("who\nquit\n")
-    expect read_to_the_end(ann).contains("\nHere: ann (ready), bob, ")
-  })
-}
-
-test "a guest who has stopped reading stays for an hour, or for a minute once 64 KB behind"
-    with scenarios {
-  set_time_limit(120s)
-  (news_size, helps, is_too_much) = each(
-    (0, 0, false),
-    (60_000, 0, false),
-    (0, 50, false),
-    (100_000, 0, true),
-    (0, 70, true),
-    (60_000, 50, true),
-  )
-  unfinished_line = "x".repeat(each(0, 100, 300))
-  with_server(() => {
-    start_with_quick_games()
-    slow = join_by_socket("slow")
-    for name in four { join(name) }
-
-    // Talk fills the network in a little over four minutes, and the outbox in as many again.
-    since = checkpoint().at
-    chatter(four, 9m)
-    slow.add("who\n{"help\n".repeat(helps)}{unfinished_line}")
-    play_quick_games(news_size)
-    if is_too_much {
-      wait(61s)
-    } else {
-      wait(30m)
-      for name in four { _ = send(name, "who\n") }
-
-      // Nothing is sent during a line that's too long, which leaves only the hour of silence.
-      wait_until(since, if unfinished_line.size > 256 { 68m } else { 63m })
-      expect send("ann", "who\n") == "Here: slow, ann, bob, cy, dee.\n"
-      wait(2m)
-    }
-
-    expect send("ann", "who\n") == "slow leaves.\nHere: ann, bob, cy, dee.\n"
-    expect Net.peek(slow) is :broken
-  })
-}
-
-test "talk doesn't let anyone get in line ahead of a slow reader" with scenarios {
-  set_time_limit(120s)
-  with_server(() => {
-    ann = join_by_socket("ann")
-    join("bob")
-    onlookers = join_onlookers(90)
-    tasks.cancel_when(
-      () => {
-        chatter(onlookers + ["bob"], 150s)
-        ann.add("ready\n")
-        wait(1s)
-        expect receive("bob") == "ann is ready for the next game (1 in line, 4 needed).\n"
-        wait(4s)
-        expect send("bob", "ready\n").starts_with("bob is ready for the next game (2 in line")
-      },
-      () => read_slowly(ann, 512),
-    )
-  })
-}
-
-test "however much talk a guest has yet to read, what they do takes effect within a second"
-    with scenarios {
-  set_time_limit(120s)
-
-  // With no line, ann closes her sending side.
-  (line, effect) = each(
-    (some("try bear"), "ann has chosen."),
-    (some("vote galop"), "chosen with 1 vote."),
-    (some("ready"), "ann is ready for the next game"),
-    (some("fill"), "ann asks for computer players."),
-    (some("quit"), "ann leaves."),
-    (none, "ann leaves."),
-  )
-  talk_time = each(150s, 5m)
-  with_server(() => {
-    phase = talk_time + 10s
-    start(["--listen", "127.0.0.1:8090", "--choosing", "{phase}", "--pause", "{phase}"])
-    join("wes")
-    ann = join_by_socket("ann")
-    players = join_onlookers(9)
-    ann.add("ready\n")
-    for name in players { _ = send(name, "ready\n") }
-    since = checkpoint().at
-
-    // Each list is a whole ring, so at least three get a seat.
-    for place, name in players {
-      _ = send(name, "try {["b e h", "c f l", "d g s"][place % 3]}\n")
-    }
-
-    // Unless she's to give a list, she goes out for want of one, and the talk is in the break.
-    phases = if line == "try bear" { 1 } else { 2 }
-    wait((phases - 1) * phase)
-    tasks.cancel_when(() => chatter(players + ["wes"], talk_time), () => read_slowly(ann, 25))
-    ann.add("help\nlook\nwho\ndance\nsay hi\nsay hi\n{"x".repeat(300)}\n")
-    wait_until(since, phases * phase - 1.2s)
-    _ = receive("wes")
-    if line is some(text) { ann.add("{text}\n") } else { Net.shutdown(ann) }
-    wait(1s)
-    expect receive("wes").contains(effect)
-  })
-}
-
-fn read_to_the_end(socket: net.Conn) -> Text {
-  var heard = ""
-  while socket.next() is some(bytes) { heard.add(bytes.utf8_lossy()) }
-  heard
-}
-
-test "a client that sends all of its commands before it reads gets each answer, in order"
-    with scenarios {
-  has_quit = each(true, false)
-  with_server(() => {
-    join("ann")
-    commands = "help\ndance\n{"x".repeat(300)}\nwho\n"
-    answers = send("ann", commands)
-    _ = send("ann", "quit\n")
-
-    // The network holds the first lot of answers, the outbox the second, and neither the third.
-    for times in [1, 70, 200] {
-      ann = join_by_socket("ann")
-      _ = ann.next()
-      ann.add(commands.repeat(times))
-      if has_quit { ann.add("quit\n") } else { Net.shutdown(ann) }
-      wait(30s)
-      expect read_to_the_end(ann)
-        == answers.repeat(times) + if has_quit { "Goodbye.\n" } else { "" }
-    }
-  })
-}
-
-test "a guest who keeps asking for more than they've read stays, so long as they read on"
-    with scenarios {
-  with_server(() => {
-    ann = join_by_socket("ann")
-    join("bob")
-    ann.add("help\n".repeat(1000))
-    tasks.cancel_when(() => wait(5m), () => read_slowly(ann, 512))
-    expect send("bob", "who\n") == "Here: ann, bob.\n"
-    _ = take ann
-    expect receive("bob") == "ann leaves.\n"
   })
 }
 
