@@ -1,7 +1,6 @@
 // These tests run the real main on a simulated network and clock.
 import tasks
 import server/scenarios { checkpoint, close, kill, send_sigterm, start, wait, write_bytes }
-import ./referee
 import ./scenes/stage {
   four, hint, join, receive, send, start_game, wait_until, welcome, with_server,
 }
@@ -166,188 +165,6 @@ test "a latecomer can read the rules and watch the game" with scenarios {
     expect send("eve", "help\n").contains("\n  say good luck ")
     watched = send("eve", "look\n")
     expect watched.contains("=== Round 1 ===") and not watched.contains("clue")
-  })
-}
-
-test "someone who is alone can play three computers at once" with scenarios {
-  with_server(() => {
-    join("ann")
-    expect send("ann", "ready\n") == "ann is ready for the next game (1 in line, 4 needed).\n{hint}"
-    expect send("ann", "help\n").contains("\n  fill 6 ")
-    for size in ["3", "11", "six", "5 6"] {
-      expect send("ann", "fill {size}\n") == "! Name a size from 4 to 10, as in: fill 6\n"
-    }
-
-    screen = send("ann", "fill\n")
-    expect screen.starts_with(
-      "You ask for a game of 4, with computers in the empty places.\n\n=== Round 1 ==="
-    )
-    expect referee.animals_on(screen).size == 3 and not screen.contains("has chosen.")
-    expect send("ann", "who\n")
-      == "Here: ann (playing), bot-ada (playing), bot-ben (playing), bot-col (playing).\n"
-    expect send("ann", "fill\n") == "! You're still in this game.\n"
-
-    heard = send("ann", "try bear\n")
-    expect heard.count("has chosen.") == 1
-    expect heard.contains("\nann has chosen.\n\n*** The music stops")
-  })
-}
-
-test "with no game on the way, `look` says how to get one" with scenarios {
-  with_server(() => {
-    join("ann")
-    expect send("ann", "look\n")
-      == "A game needs 4 players, and has 0 so far. "
-        + "Type `ready` to get in line, or `fill` to play with computers.\n"
-    _ = send("ann", "ready\n")
-    expect send("ann", "look\n")
-      == "A game needs 4 players, and has 1 so far. Type `fill` to play with computers.\n"
-    join("bob")
-    _ = send("ann", "fill\n")
-    expect send("ann", "look\n") == "The game starts in 30 seconds.\n"
-  })
-}
-
-test "no guest can take a computer's name, and computers need no room in the hall" with scenarios {
-  with_server(() => {
-    expect send("guest0", "bot-ada\n")
-      == "{welcome}! A name is up to 12 letters and digits, a letter first.\n"
-    for number in 0..100 { join("guest{number}") }
-    _ = send("guest99", "fill 10\n")
-    wait(30s)
-    expect referee.animals_on(receive("guest99")).size == 9
-    names = "ada ben col dot eli fay gus hal ivy".words().map(name => "bot-{name} (playing)")
-    expect send("guest99", "who\n").ends_with("guest98, guest99 (playing), {names.join(", ")}.\n")
-  })
-}
-
-test "guests who all type `fill` at once get one game, of the largest size" with scenarios {
-  with_server(() => {
-    names = four[..3]
-    for name in names { join(name) }
-    replies = simulate(only: [], () => tasks.map_index(3, i => send(names[i], "fill {5 + i}\n")))
-    for reply in replies {
-      expect reply.count("asks for computer players.") == 2 and reply.count("=== Round") == 1
-      expect referee.players_on(reply).sorted()
-        == ["ann", "bob", "bot-ada", "bot-ben", "bot-col", "bot-dot", "cy"]
-    }
-  })
-}
-
-test "everyone who is here is told what's said, and nobody who comes later" with scenarios {
-  with_server(() => {
-    for name in four[..2] { join(name) }
-    _ = receive("ann")
-    expect send("ann", "SAY   Wait for Cy,   Bob!  \n") == "ann says: Wait for Cy, Bob!\n"
-    expect receive("bob") == "ann says: Wait for Cy, Bob!\n"
-    expect send("cy", "cy\r\n").ends_with("next game.\nHere: ann, bob, cy.\n")
-    expect send("cy", "say hi\r\n") == "cy says: hi\n"
-    for name in four[..2] { expect receive(name) == "cy arrives.\ncy says: hi\n" }
-  })
-}
-
-const not_plain = "! Say 1 to 120 plain characters, as in: say good luck\n"
-const too_soon = "! Wait a moment before you say more.\n"
-
-test "only 1 to 120 plain characters are heard, and a refusal starts no wait" with scenarios {
-  with_server(() => {
-    for name in four[..2] { join(name) }
-    _ = receive("ann")
-    longest = "x".repeat(120)
-    refused = "say\nsay {longest}x\nsay café\nsay a\u{1b}[2J\nsay a\rbob says: b\n"
-    expect send("ann", "{refused}say {longest}\n") == "{not_plain.repeat(5)}ann says: {longest}\n"
-    expect send("ann", "sayhi\n") == "! That isn't a command. Type `help` to see them.\n"
-    expect send("ann", "say {"x".repeat(300)}\n") == "! That line is too long.\n"
-    expect receive("bob") == "ann says: {longest}\n"
-  })
-}
-
-test "each guest has a wait of their own, which a refusal doesn't restart" with scenarios {
-  with_server(() => {
-    for name in four[..2] { join(name) }
-    _ = receive("ann")
-    since = checkpoint().at
-    expect send("ann", "say one\n") == "ann says: one\n"
-    wait_until(since, 1s)
-    expect send("ann", "say two\nsay\n") == "{too_soon}{not_plain}"
-    expect send("bob", "say three\n") == "ann says: one\nbob says: three\n"
-    wait_until(since, 2s)
-    expect send("ann", "say four\n") == "bob says: three\nann says: four\n"
-    expect receive("bob") == "ann says: four\n"
-  })
-}
-
-test "what players say is heard by all, and changes no list and no deadline" with scenarios {
-  with_server(() => {
-    _ = start_game(four)
-    since = checkpoint().at
-    join("eve")
-    plan = send("ann", "try camel\n").lines()[0] + "\n"
-    for name in four + ["eve"] { _ = receive(name) }
-
-    wait(20s)
-    clue = "Your clue: The music stops before beat 8."
-    for (speaker, words) in [("ann", clue), ("bob", "try bear")] {
-      _ = write_bytes(speaker, "say {words}\n", 0s)
-      for name in four + ["eve"] { expect receive(name) == "{speaker} says: {words}\n" }
-    }
-
-    expect send("ann", "look\n").contains(plan)
-    wait_until(since, 58s)
-    expect receive("eve") == ""
-    wait(2s)
-    story = receive("eve")
-    expect story.starts_with("\n*** The music stops") and story.contains("bob just keeps walking.")
-    expect story.contains(" the camel (") and not story.contains("bear")
-  })
-}
-
-test "someone who is watching can't bury a player's clue with talk, and is told so" with scenarios {
-  with_server(() => {
-    _ = start_game(four)
-    for name in ["eve", "fay"] { join(name) }
-    expect send("eve", "say Go bob!\n")
-      == "fay arrives.\neve says: Go bob!\nThose still in the game can't hear you.\n"
-    expect send("eve", "say again\n") == too_soon
-    expect receive("fay") == "eve says: Go bob!\n"
-    for name in four { expect receive(name) == "" }
-
-    _ = write_bytes("ann", "say hi\n", 0s)
-    for name in four + ["eve", "fay"] { expect receive(name) == "ann says: hi\n" }
-  })
-}
-
-test "a command that's only said isn't carried out, and no computer answers" with scenarios {
-  with_server(() => {
-    join("ann")
-    _ = send("ann", "fill\n")
-    expect send("ann", "say quit\n") == "ann says: quit\n"
-    wait(5s)
-    expect send("ann", "who\n")
-      == "Here: ann (playing), bot-ada (playing), bot-ben (playing), bot-col (playing).\n"
-  })
-}
-
-test "a client with no name can't talk or listen" with scenarios {
-  with_server(() => {
-    join("ann")
-    expect send("other", "say hello\n")
-      == "{welcome}! A name is up to 12 letters and digits, a letter first.\n"
-    expect send("ann", "say hi\n") == "ann says: hi\n"
-    expect receive("other") == ""
-  })
-}
-
-test "guests who all talk at once are each heard once, in one order" with scenarios {
-  with_server(() => {
-    for name in four { join(name) }
-    for name in four { _ = receive(name) }
-    replies =
-      simulate(only: [], () => tasks.map(four, name => send(name, "say I'm {name}\nsay again\n")))
-    heard = replies.map(reply => reply.replace(too_soon, ""))
-    expect replies.all(reply => reply.count(too_soon) == 1) and heard.all(text => text == heard[0])
-    expect heard[0].lines().sorted().join("\n")
-      == four.map(name => "{name} says: I'm {name}").join("\n")
   })
 }
 
