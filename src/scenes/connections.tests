@@ -1,0 +1,56 @@
+// Reading a client's lines, and ending its connection.
+import tasks
+import server/scenarios { wait, write_bytes }
+import ./stage { four, join, receive, send, welcome, with_server }
+
+test "a slip of the keyboard doesn't disconnect a guest" with scenarios {
+  with_server(() => {
+    join("ann")
+    expect send("ann", "\ndance\n").starts_with("! That isn't a command.")
+    expect send("ann", "{"x".repeat(5000)}\nwho\n") == "! That line is too long.\nHere: ann.\n"
+  })
+}
+
+test "a client partway through a line that's too long is told nothing until it ends the line"
+    with scenarios {
+  with_server(() => {
+    for name in ["bob", "ann"] { join(name) }
+    expect send("ann", "who\n{"x".repeat(300)}") == "Here: bob, ann.\n"
+    _ = send("bob", "say hi\n")
+    expect receive("ann") == ""
+    expect send("ann", "\n") == "! That line is too long.\nbob says: hi\n"
+  })
+}
+
+test "a line that's too long closes a connection that has no name" with scenarios {
+  with_server(() => {
+    reply = write_bytes("other", "{"x".repeat(300)}\n", 1s)
+    expect reply.bytes().ends_with("! That line is too long.\n") and reply.is_closed()
+  })
+}
+
+test "a silent client is dropped after a minute, or after an hour if it has a name" with scenarios {
+  with_server(() => {
+    join("ann")
+    expect receive("nameless") == welcome
+    wait(55s)
+    expect not write_bytes("nameless", "", 1s).is_closed()
+    wait(5s)
+    expect write_bytes("nameless", "", 1s).is_closed()
+
+    wait(58m)
+    expect receive("ann") == ""
+    wait(2m)
+    expect receive("ann") == "You've been quiet for too long. Goodbye.\n"
+  })
+}
+
+test "guests who all talk and quit at once are each told goodbye last" with scenarios {
+  with_server(() => {
+    for name in four { join(name) }
+    replies = simulate(only: [], () => tasks.map(four, name => send(name, "say bye\nquit\n")))
+    for place, reply in replies {
+      expect reply.count("{four[place]} says: bye\n") == 1 and reply.ends_with("\nGoodbye.\n")
+    }
+  })
+}
