@@ -11,6 +11,17 @@ test "a slip of the keyboard doesn't disconnect a guest" with scenarios {
   })
 }
 
+test "a line may be 256 bytes, not counting its ending" with scenarios {
+  with_server(() => {
+    join("ann")
+    for ending in ["\n", "\r\n"] {
+      expect send("ann", "who{" ".repeat(253)}{ending}") == "Here: ann.\n"
+      expect send("ann", "who{" ".repeat(254)}{ending}") == "! That line is too long.\n"
+      expect send("ann", "who{ending}") == "Here: ann.\n"
+    }
+  })
+}
+
 test "a client partway through a line that's too long is told nothing until it ends the line"
     with scenarios {
   with_server(() => {

@@ -43,3 +43,15 @@ test "the hall turns away the guest after the hundredth" with scenarios {
     expect reply.bytes().ends_with("! The fairground is full.\n") and reply.is_closed()
   })
 }
+
+test "a client's first line is its name, even if that's a command" with scenarios {
+  with_server(() => {
+    greeting = "Hello, quit. Type `help` for the rules, or `ready` to play the next game.\n"
+    expect send("client", "quit\n") == "{welcome}{greeting}Here: quit.\n"
+    help = send("client", "help\n")
+    expect help.starts_with("You walk beside a carousel") and send("client", "?\n") == help
+
+    reply = write_bytes("client", "quit\n", 1s)
+    expect reply.bytes() == "Goodbye.\n" and reply.is_closed()
+  })
+}

@@ -1,6 +1,6 @@
 // What the scenes share. A scene runs the real main on a simulated network and clock, and checks
 // what its guests see.
-import server/scenarios { checkpoint, wait, write_bytes }
+import server/scenarios { checkpoint, close, kill, start, wait, write_bytes }
 import /src/main
 
 pub const four: List<Text> = ["ann", "bob", "cy", "dee"]
@@ -9,6 +9,14 @@ pub const hint = "Type `fill` to have computers take the empty places.\n"
 
 pub fn with_server(scenario: fn()) {
   scenarios.run(main.main, settings: ["--listen", "127.0.0.1:8090"], scenario)
+}
+
+// Swaps the server for a fresh one, which the four have yet to join.
+pub fn restart() {
+  for name in four { _ = receive(name) }  // Only a connection that has been opened can be closed.
+  kill()
+  for name in four { close(name) }
+  start([])
 }
 
 // Sends text on the named connection, which stays open, and returns what arrives.
