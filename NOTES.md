@@ -91,4 +91,4 @@ These are the ones that neither SPEC.md nor README.md gives.
   counts toward the 64 KB at which I miss what's said. Over 64 KB, not counting talk, my commands
   wait. If that much is neither talk nor answers to my own lines, I'm told why I'm disconnected.
 - If I quit or close my sending side, I leave the hall at once. I'm still sent what was waiting,
-  unless I go a minute without reading.
+  unless I go a minute without reading, or closed it partway through a line over 256 bytes.

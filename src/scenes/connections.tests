@@ -1,7 +1,7 @@
 // Reading a client's lines, and ending its connection.
 import tasks
 import server/scenarios { wait, write_bytes }
-import ./stage { four, join, receive, send, welcome, with_server }
+import ./stage { four, join, join_by_socket, read_to_the_end, receive, send, welcome, with_server }
 
 test "a slip of the keyboard doesn't disconnect a guest" with scenarios {
   with_server(() => {
@@ -30,6 +30,38 @@ test "a client partway through a line that's too long is told nothing until it e
     _ = send("bob", "say hi\n")
     expect receive("ann") == ""
     expect send("ann", "\n") == "! That line is too long.\nbob says: hi\n"
+  })
+}
+
+test "a guest who is behind is refused a long line after the mail that arrived during it"
+    with scenarios {
+  with_server(() => {
+    join("bob")
+    ann = join_by_socket("ann")
+
+    // These answers are more than the network holds.
+    ann.add("{"help\n".repeat(70)}{"x".repeat(300)}")
+    wait(1s)
+    _ = send("bob", "say hi\n")
+    ann.add("\nquit\n")
+    expect read_to_the_end(ann)
+      .ends_with("leave\nbob says: hi\n! That line is too long.\nGoodbye.\n")
+  })
+}
+
+test "a long line that's never ended isn't refused, and any mail that waited for it is lost"
+    with scenarios {
+  has_mail = each(false, true)
+  with_server(() => {
+    join("bob")
+    ann = join_by_socket("ann")
+    _ = ann.next()
+    ann.add("x".repeat(300))
+    wait(1s)
+    _ = send("bob", if has_mail { "say hi\n" } else { "" })
+    Net.shutdown(ann)
+    expect receive("bob") == "ann leaves.\n"
+    if has_mail { expect Net.peek(ann) is :broken } else { expect read_to_the_end(ann) == "" }
   })
 }
 

@@ -2,14 +2,9 @@
 import net
 import tasks
 import server/scenarios { checkpoint, start, wait, write_bytes }
-import ./stage { four, hint, join, receive, send, start_game, wait_until, with_server }
-
-// Connects under a name, for a test that sets the pace of reading itself.
-fn join_by_socket(name: Str) -> net.Conn {
-  socket = net.connect("127.0.0.1", scenarios.port)
-  socket.add("{name}\n")
-  wait(100ms)
-  socket
+import ./stage {
+  four, hint, join, join_by_socket, read_to_the_end, receive, send, start_game, wait_until,
+  with_server,
 }
 
 // Reads this many bytes every quarter second, until it's canceled.
@@ -18,12 +13,6 @@ fn read_slowly(socket: net.Conn, size: Size) {
   while tasks.sleep(250ms) is :woke {
     if size > 0 { _ = Net.read(socket, edit heard, size) }
   }
-}
-
-fn read_to_the_end(socket: net.Conn) -> Text {
-  var heard = ""
-  while socket.next() is some(bytes) { heard.add(bytes.utf8_lossy()) }
-  heard
 }
 
 fn join_onlookers(count: Size) -> List<Text> {

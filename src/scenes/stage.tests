@@ -1,5 +1,6 @@
 // What the scenes share. A scene runs the real main on a simulated network and clock, and checks
 // what its guests see.
+import net
 import server/scenarios { checkpoint, close, kill, start, wait, write_bytes }
 import /src/main
 
@@ -39,4 +40,18 @@ pub fn start_game(names: [Text]) -> List<Text> {
 // Waits until this long after a checkpoint's time.
 pub fn wait_until(since: Int, time: Duration) {
   wait(time - Duration.from_ms(checkpoint().at - since))
+}
+
+// Connects under a name, for a test that sets the pace of reading itself.
+pub fn join_by_socket(name: Str) -> net.Conn {
+  socket = net.connect("127.0.0.1", scenarios.port)
+  socket.add("{name}\n")
+  wait(100ms)
+  socket
+}
+
+pub fn read_to_the_end(socket: net.Conn) -> Text {
+  var heard = ""
+  while socket.next() is some(bytes) { heard.add(bytes.utf8_lossy()) }
+  heard
 }
