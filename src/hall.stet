@@ -5,6 +5,7 @@ import ./clue { Clue }
 import ./command { Name, Request, Speech }
 import ./dice { Dice }
 import ./game { Changeover, Game, GameSize, max_players, min_players }
+import ./mail { Kind, Letter }
 import ./player { PlayerName, is_computer }
 import ./round { Round }
 import ./screen
@@ -17,7 +18,6 @@ const wait_between_speeches = 2s
 // How long the hall waits for more players, for the players' lists, and between rounds.
 pub data Timing { gathering: Duration, choosing: Duration, pause: Duration }
 
-pub data Letter { to: Name, text: Text, is_talk: Bool = false }
 pub type JoinRefusal = name_taken | hall_full
 
 // A guest in line. They have a `game_size` if they've asked for computers.
@@ -279,15 +279,15 @@ fn Hall.say(edit self, name: Name, speech: Speech, now: MonotonicTime) {
 
   @last_spoke[name] = now
   line = screen.spoken_line(name, speech)
-  @tell_news_of(name, line, skipped: name, is_talk: true)
+  @tell_news_of(name, line, skipped: name, kind: :talk)
 
   // It's one letter, so that a speaker who is far behind gets both lines or neither.
   is_unheard = @game is not none and not @is_playing(name)
   echo = if is_unheard { line + "\nThose still in the game can't hear you." } else { line }
-  @tell(name, echo, is_talk: true)
+  @tell(name, echo, kind: :talk)
 }
 
-fn Hall.tell(edit self, name: Name, text: Str, is_talk: Bool = false) {
+fn Hall.tell(edit self, name: Name, text: Str, kind: Kind = :news) {
   claim every guest: Name {
     texts_for(guest, @mail)
       == if guest == name {
@@ -297,7 +297,7 @@ fn Hall.tell(edit self, name: Name, text: Str, is_talk: Bool = false) {
       }
   }
 
-  @mail.push(Letter { to: name, text, is_talk })
+  @mail.push(Letter { to: name, text, kind })
 }
 
 fn Hall.tell_everyone(edit self, text: Str) {
@@ -312,7 +312,7 @@ fn Hall.tell_news_of(
   subject: Name,
   text: Str,
   skipped: Name? = none,
-  is_talk: Bool = false,
+  kind: Kind = :news,
 ) {
   claim identical(self, Hall { ..old self, mail: @mail })
   claim every guest: Name {
@@ -328,7 +328,7 @@ fn Hall.tell_news_of(
 
   for guest in copy @guests {
     if guest != skipped and (@is_playing(subject) or not @is_playing(guest)) {
-      @tell(guest, text, is_talk)
+      @tell(guest, text, kind)
     }
   }
 }

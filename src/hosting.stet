@@ -181,7 +181,7 @@ fn Hall.stop_music(edit self, now: MonotonicTime) {
   if is_over { return }
 
   @deadline = now + @timing.pause
-  @mail.append(voters.map(voter => Letter { to: voter, text: screen.ballot() }))
+  @mail.append(voters.map(voter => Letter { to: voter, text: screen.ballot(), kind: :news }))
   @tell_everyone("The next round starts in {screen.seconds(@timing.pause)}.")
 }
 

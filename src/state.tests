@@ -1,5 +1,6 @@
 import sim
 import ./command { Request }
+import ./mail { Kind, max_outbox_size }
 import ./talk
 
 test "a guest who falls far behind is cut off, and the others still get their mail"
@@ -80,9 +81,9 @@ fn join_onlookers(count: Size) -> List<Guest> {
 }
 
 // Sends each of these guests up to `size` bytes, in lines of one size.
-fn pile_up_mail(guests: [Guest], size: Size, line_size: Size, is_talk: Bool) {
+fn pile_up_mail(guests: [Guest], size: Size, line_size: Size, kind: Kind) {
   for guest in guests {
-    letter = Letter { to: guest.name, text: "x".repeat(line_size - 1), is_talk }
+    letter = Letter { to: guest.name, text: "x".repeat(line_size - 1), kind }
     shared_state.change(Shared, (state, _) => {
       edit outbox = state.outboxes.at_to_edit(letter.to)
       for _ in 0..size / line_size { outbox.add(letter) }
@@ -94,7 +95,7 @@ test "a guest gets in line though 94 onlookers are as far behind as they can be"
     with Shared = new(Timing { gathering: 30s, choosing: 60s, pause: 15s }) {
   ann = join("ann")
   onlookers = join_onlookers(94)
-  for is_talk in [true, false] { pile_up_mail(onlookers, 65_000, 100, is_talk) }
+  for kind in [Kind.talk, Kind.news] { pile_up_mail(onlookers, 65_000, 100, kind) }
   expect runs_to_its_end(talk.options.limits, () => { ask(ann.name, :ready) })
 
   expect take_outbox(ann.name).text().contains("ann is ready for the next game (1 in line")
@@ -106,7 +107,7 @@ test "a guest whose connection runs out of memory in a crowded hall can come bac
   onlookers = join_onlookers(94)
   expect not runs_to_its_end(talk.options.limits, () => {
     ann = join("ann")
-    for is_talk in [true, false] { pile_up_mail(onlookers, 65_000, 100, is_talk) }
+    for kind in [Kind.talk, Kind.news] { pile_up_mail(onlookers, 65_000, 100, kind) }
     Log.line("{ann.name.repeat(talk.options.limits.memory).size}")
   })
 
@@ -120,8 +121,8 @@ type LineSize = Int where 50 <= it <= 4000
 data Backlog { talk_shortfall: Shortfall, news_shortfall: Shortfall, line_size: LineSize }
 
 fn Backlog.pile_up(self, guests: [Guest]) {
-  pile_up_mail(guests, 65_536 - @talk_shortfall, @line_size, is_talk: true)
-  pile_up_mail(guests, 65_536 - @news_shortfall, @line_size, is_talk: false)
+  pile_up_mail(guests, 65_536 - @talk_shortfall, @line_size, kind: :talk)
+  pile_up_mail(guests, 65_536 - @news_shortfall, @line_size, kind: :news)
 }
 
 test "however far behind the others are, whatever a guest does fits well within their memory" (
