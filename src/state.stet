@@ -8,6 +8,8 @@ import ./dice { Dice }
 import ./hall { Hall, Timing }
 import ./mail { Letter, Outbox }
 
+part guest, timekeeper
+
 const mail_arrived = tasks.Notify.new()
 const backlog_changed = tasks.Notify.new()
 const deadline_moved = tasks.Notify.new()
@@ -53,19 +55,6 @@ fn State.apply<E>(
   }
 }
 
-// Advances the hall at each of its deadlines, until it's canceled.
-pub fn keep_time() {
-  while not tasks.is_canceled() {
-    deadline = next_deadline()
-    timeout = if deadline is some(time) { time - Clock.monotonic() } else { forever }
-    if not deadline_moved.wait_until(timeout, () => next_deadline() != deadline) {
-      shared_state.change(Shared, (state, tx) => state.apply(edit tx, none, (_, _) => {}))
-    }
-  }
-}
-
-fn next_deadline() -> MonotonicTime? { shared_state.read(Shared, state => state.hall.deadline) }
-
 fn State.catch_up(edit self, edit tx: Tx, now: MonotonicTime) {
   // Each of the dice gets a new, unpredictable seed of its own.
   claim before Random.below(limit) { limit == Int.max_value() }
@@ -85,47 +74,28 @@ fn unpredictable_rng() -> random.Rng { random.new(Random.below(Int.max_value()))
 fn State.deliver(edit self, edit tx: Tx, letter: Letter) {
   edit outbox = @outboxes.at_to_edit(letter.to)
   outbox.add(letter)
-  tx.wake_all(mail_for(letter.to))
-  if outbox.is_too_far_behind() { tx.wake_all(backlog_of(letter.to)) }
-}
-
-pub fn mail_for(name: Name) -> tasks.Notify { mail_arrived.derive_from_text(name) }
-
-pub fn has_mail(name: Name) -> Bool {
-  shared_state.read(Shared, state => state.outboxes.at(name).size() > 0)
-}
-
-// This is woken when `is_too_far_behind` changes.
-pub fn backlog_of(name: Name) -> tasks.Notify { backlog_changed.derive_from_text(name) }
-
-pub fn is_too_far_behind(name: Name) -> Bool {
-  shared_state.read(Shared, state => state.outboxes.at(name).is_too_far_behind())
+  tx.wake_all(mail_signal(letter.to))
+  if outbox.is_too_far_behind() { tx.wake_all(backlog_signal(letter.to)) }
 }
 
 pub fn take_outbox(name: Name) -> Outbox {
   shared_state.change(Shared, (state, tx) => {
     outbox = state.outboxes.at_to_edit(name).take_all()
-    if outbox.is_too_far_behind() { tx.wake_all(backlog_of(name)) }
+    if outbox.is_too_far_behind() { tx.wake_all(backlog_signal(name)) }
     outbox
   })
 }
 
-// However a connection ends, even in a panic, its Guest is dropped, and that runs the cleanup.
-pub unique type Guest { pub readonly name: Name } cleanup leave(name)
-
-pub fn join(name: Name) -> Guest {
-  shared_state.change(Shared, (state, tx) => {
-    if not state.outboxes.has(name) { state.outboxes.put(name, Outbox()) }
-    state.apply(edit tx, none, (hall, _) => hall.join(name))
-  })
-
-  Guest { name }
+pub fn has_mail(name: Name) -> Bool {
+  shared_state.read(Shared, state => state.outboxes.at(name).size() > 0)
 }
 
-// This mustn't be stopped. So it adds no rows, which a change may not do when memory is short.
-fn leave(name: Name) {
-  shared_state.change(Shared, (state, tx) => {
-    state.apply(edit tx, none, (hall, _) => hall.leave(name))
-    state.outboxes.remove(name)
-  })
+// This is woken when `has_mail` may have become true.
+pub fn mail_signal(name: Name) -> tasks.Notify { mail_arrived.derive_from_text(name) }
+
+pub fn is_too_far_behind(name: Name) -> Bool {
+  shared_state.read(Shared, state => state.outboxes.at(name).is_too_far_behind())
 }
+
+// This is woken when `is_too_far_behind` changes.
+pub fn backlog_signal(name: Name) -> tasks.Notify { backlog_changed.derive_from_text(name) }

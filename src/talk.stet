@@ -93,7 +93,7 @@ fn send_mail(socket: net.ConnId, name: Name, edit unsent: List<u8>) {
     // If the client has gone, its mail is dropped, but the commands that it sent still count.
     unsent.remove_range(0, if outcome is :closed { unsent.size } else { sent })
     if is_last or not unsent.is_empty() { return }
-    if not state.mail_for(name).wait_until(forever, () => state.has_mail(name)) { return }
+    if not state.mail_signal(name).wait_until(forever, () => state.has_mail(name)) { return }
 
     outbox = state.take_outbox(name)
     unsent.extend(outbox.text())
@@ -125,14 +125,14 @@ fn take_commands(edit connection: listener.Connection, name: Name) -> Bool {
 
 // Returns once the guest has been too far behind for too long, or this is canceled.
 fn wait_until_overdue(name: Name) {
-  while state.backlog_of(name).wait_until(forever, () => state.is_too_far_behind(name)) {
+  while state.backlog_signal(name).wait_until(forever, () => state.is_too_far_behind(name)) {
     if not wait_until_caught_up(name, time_to_catch_up) { return }
   }
 }
 
 // Returns false if the time runs out or this is canceled.
 fn wait_until_caught_up(name: Name, timeout: Duration) -> Bool {
-  state.backlog_of(name).wait_until(timeout, () => not state.is_too_far_behind(name))
+  state.backlog_signal(name).wait_until(timeout, () => not state.is_too_far_behind(name))
 }
 
 // Returns none if there's no room for another guest.
@@ -178,7 +178,7 @@ fn next_line(edit connection: listener.Connection, name: Name) -> List<u8>? {
   connection.mark_idle()
   connection.read_line_or(
     max_line_size,
-    state.backlog_of(name),
+    state.backlog_signal(name),
     () => state.is_too_far_behind(name),
   )
 }
