@@ -7,8 +7,8 @@ import net
 import tasks
 import server/listener
 import ./hall { Timing }
+import ./session
 import ./state { Shared }
-import ./talk
 
 // The hall only ever rolls the new dice that `catch_up` gives it.
 claim never uses hall.Hall.advance except [state.State.catch_up]
@@ -19,7 +19,7 @@ claim before hall.Hall.handle(_, _, _, now) {
 }
 
 // The only way into the hall is the one that counts visits.
-claim never uses hall.Hall.join except [talk.ask_name]
+claim never uses hall.Hall.join except [session.ask_name]
 
 type Wait = Duration where it > 0s
 
@@ -37,10 +37,10 @@ fn main() {
     has_listened = listener.serve(
       address.host,
       address.port,
-      talk.options,
+      session.options,
       port => Console.line("listening on {address.line_with_port(port)}"),
-      connection => talk.handle_connection(edit connection),
-      talk.send_goodbye,
+      connection => session.handle_connection(edit connection),
+      session.send_goodbye,
       background: state.keep_time,
     )
     if not has_listened { tasks.quit(1) }

@@ -1,7 +1,7 @@
 import sim
 import ./command { Request }
 import ./mail { Kind, max_outbox_size }
-import ./talk
+import ./session
 
 const timing = Timing { gathering: 30s, choosing: 60s, pause: 15s }
 
@@ -111,7 +111,7 @@ test "a guest gets in line though 94 onlookers are as far behind as they can be"
   ann = join("ann")
   onlookers = join_onlookers(94)
   nearly_full.pile_up(onlookers)
-  expect runs_to_its_end(talk.options.limits, () => { ask(ann.name, :ready) })
+  expect runs_to_its_end(session.options.limits, () => { ask(ann.name, :ready) })
 
   expect take_outbox(ann.name).text().contains("ann is ready for the next game (1 in line")
 }
@@ -119,10 +119,10 @@ test "a guest gets in line though 94 onlookers are as far behind as they can be"
 test "a guest whose connection runs out of memory in a crowded hall can come back" {
   sim.allow_panics(1)
   onlookers = join_onlookers(94)
-  expect not runs_to_its_end(talk.options.limits, () => {
+  expect not runs_to_its_end(session.options.limits, () => {
     ann = join("ann")
     nearly_full.pile_up(onlookers)
-    Log.line("{ann.name.repeat(talk.options.limits.memory).size}")
+    Log.line("{ann.name.repeat(session.options.limits.memory).size}")
   })
 
   expect join("ann").name == "ann"
@@ -137,7 +137,7 @@ test "however far behind the others are, whatever a guest does fits well within 
   if not is_in_game { guests.truncate(1) }
   onlookers = join_onlookers(95)
   backlog.pile_up(onlookers)
-  expect runs_to_its_end(tasks.Limits { memory: talk.options.limits.memory / 8 }, () => {
+  expect runs_to_its_end(tasks.Limits { memory: session.options.limits.memory / 8 }, () => {
     visitor = join("visitor")
     for request in requests {
       ask(visitor.name, request)
@@ -154,7 +154,7 @@ test "however a connection's task ends, its guest is gone from the hall, the lin
   if task_end is :panics | :runs_out_of_memory { sim.allow_panics(1) }
   dee = join("dee")
   onlookers = join_onlookers(98)
-  _ = tasks.isolated(talk.options.limits, count_frozen: false, () => {
+  _ = tasks.isolated(session.options.limits, count_frozen: false, () => {
     ann = join("ann")
     if status != "" { ask(ann.name, :fill(4)) }
 
@@ -165,7 +165,7 @@ test "however a connection's task ends, its guest is gone from the hall, the lin
       :returns => {}
       :fails_to_read => fail NoAnswer {}
       :panics => panic("a bug")
-      :runs_out_of_memory => Log.line("{ann.name.repeat(talk.options.limits.memory).size}")
+      :runs_out_of_memory => Log.line("{ann.name.repeat(session.options.limits.memory).size}")
     }
   }) catch _ {}
 
