@@ -1,4 +1,6 @@
-// Handles one connection: it asks for a name, and then passes commands in and mail out.
+// One connection, from its welcome to its goodbye. Once the client has a name, three tasks serve
+// it: one takes its commands, one sends its mail, and one watches for it to stay too far behind. So
+// commands never wait for talk to be read. Whichever task ends first cancels the others.
 import net
 import tasks
 import server/listener
@@ -6,6 +8,7 @@ import server/rate
 import ./command { Name, max_name_size }
 import ./hall { max_guests }
 import ./screen
+import ./sender { Sender }
 import ./state { Guest }
 
 const max_line_size = 256
@@ -25,114 +28,53 @@ pub const options: listener.Options = listener.Options {
   limits: tasks.Limits { cpu: :per_slice(10s), memory: 16 << 20 },
 }
 
+// How a guest's session ends.
+type Exit =
+  | quit
+  | fell_behind                // They've been told so, or didn't catch up in time.
+  | stopped_reading            // They were cut off partway through some mail.
+  | broken                     // The connection was reset.
+  | ended(listener.EndReason)  // They closed their side or fell silent, or the server is closing.
+
 pub fn handle_connection(edit connection: listener.Connection) {
   guest = ask_name(edit connection) else return
   connection.idle_timeout = guest_timeout
   connection.flush()  // Mail goes straight to the socket, and mustn't overtake the welcome.
-  var unsent = List<u8>()
-  has_quit = serve_guest(edit connection, guest.name, edit unsent) catch reason {
-    if reason is not :aborted { see_out(edit connection, guest, unsent) }
-    fail reason
-  }
 
-  if has_quit {
-    see_out(edit connection, guest, unsent)
-    connection.send("Goodbye.\n")
-  } else if not unsent.is_empty() {
-    fail listener.EndReason.aborted
+  var sender = Sender(connection.socket, guest.name)
+  match serve_guest(edit connection, edit sender) {
+    :quit => {
+      see_out(edit connection, guest, sender)
+      connection.send("Goodbye.\n")
+    }
+    :ended(reason) => {
+      see_out(edit connection, guest, sender)
+      fail reason  // The listener passes this to `send_goodbye`.
+    }
+    :fell_behind => {}
+    :stopped_reading | :broken => fail listener.EndReason.aborted  // This resets the connection.
   }
 }
 
 // Sends the rest of a guest's mail. They leave the hall first, since they may be slow to read it.
-fn see_out(edit connection: listener.Connection, take guest: Guest, take unsent: List<u8>) {
-  unsent.extend(state.take_outbox(guest.name).text())
+fn see_out(edit connection: listener.Connection, take guest: Guest, take sender: Sender) {
+  rest = sender.finish()
   _ = take guest
-  if unsent.is_empty() { return }
-  connection.send(unsent)
+  if rest.is_empty() { return }
+  connection.send(rest)
   connection.flush()
   connection.mark_idle()
 }
 
-// Returns true if the guest quit, and false if they were cut off for not reading.
-fn serve_guest(edit connection: listener.Connection, name: Name, edit unsent: List<u8>) -> Bool {
-  tasks.cancel_when(
-    () => converse(edit connection, name, edit unsent),
-    () => wait_until_overdue(name),
-  ) catch :draining {
-    // Any read that's canceled fails in this way.
-    if listener.is_draining() { fail listener.EndReason.draining }
-    false
+// The listener calls this whenever a connection ends, unless handle_connection returned normally.
+pub fn send_goodbye(socket: net.Conn, reason: listener.EndReason) {
+  match reason {
+    :full => _ = Net.write(socket, "! The fairground is full.\n")
+    :too_long => _ = Net.write(socket, "{too_long}\n")
+    :idle => _ = Net.write(socket, "You've been quiet for too long. Goodbye.\n")
+    :draining => _ = Net.write(socket, "The fairground is closing. Goodbye.\n")
+    :stopped(_) | :closed | :aborted => {}
   }
-}
-
-// Mail is sent by a task of its own, so that commands don't wait for it to be read. `unsent` is
-// what that task has taken from the outbox and not yet sent. Returns whether the guest quit.
-fn converse(edit connection: listener.Connection, name: Name, edit unsent: List<u8>) -> Bool {
-  socket = connection.socket
-  loop {
-    return tasks.cancel_when_with(
-      edit unsent,
-      () => take_commands(edit connection, name),
-      bytes => send_mail(socket, name, edit bytes),
-    ) catch :too_long {
-      connection.skip_line()
-
-      // For a guest who had kept up, this comes before the mail that arrived during the line.
-      if unsent.is_empty() { unsent.extend("{too_long}\n") } else { state.answer(name, too_long) }
-      continue
-    }
-  }
-}
-
-// Returns once the guest's last mail is sent, a write times out or this is canceled.
-fn send_mail(socket: net.ConnId, name: Name, edit unsent: List<u8>) {
-  var is_last = false
-  loop {
-    (outcome, sent) = net.write_counted(socket, unsent, guest_timeout)
-
-    // If the client has gone, its mail is dropped, but the commands that it sent still count.
-    unsent.remove_range(0, if outcome is :closed { unsent.size } else { sent })
-    if is_last or not unsent.is_empty() { return }
-    if not state.mail_signal(name).wait_until(forever, () => state.has_mail(name)) { return }
-
-    outbox = state.take_outbox(name)
-    unsent.extend(outbox.text())
-    is_last = outbox.is_last
-  }
-}
-
-// Returns true once the guest quits, or false if it's canceled while they're too far behind.
-fn take_commands(edit connection: listener.Connection, name: Name) -> Bool {
-  // No request is carried out for a guest who is too far behind, or has been told so.
-  claim before state.ask(asker, _) { last wait_until_caught_up(asker) returned true }
-
-  loop {
-    line = next_line(edit connection, name) else []
-    if not wait_until_caught_up(name, forever) { return false }
-    if line.trim().is_empty() { continue }
-    typed = command.parse(line) catch mistake {
-      state.answer(name, "! {mistake.advice}")
-      continue
-    }
-
-    match typed {
-      :request(request) => state.ask(name, request)
-      :help => state.answer(name, screen.help())
-      :quit => return true
-    }
-  }
-}
-
-// Returns once the guest has been too far behind for too long, or this is canceled.
-fn wait_until_overdue(name: Name) {
-  while state.backlog_signal(name).wait_until(forever, () => state.is_too_far_behind(name)) {
-    if not wait_until_caught_up(name, time_to_catch_up) { return }
-  }
-}
-
-// Returns false if the time runs out or this is canceled.
-fn wait_until_caught_up(name: Name, timeout: Duration) -> Bool {
-  state.backlog_signal(name).wait_until(timeout, () => not state.is_too_far_behind(name))
 }
 
 // Returns none if there's no room for another guest.
@@ -173,23 +115,101 @@ fn ask_name(edit connection: listener.Connection) -> Guest? {
   }
 }
 
-// Returns none if the guest falls too far behind first.
+// Taking a guest's commands fails with this when it's canceled: because the sender has returned,
+// because the guest is overdue, or because a shutdown finds them waiting to catch up.
+type Canceled {}
+
+fn serve_guest(edit connection: listener.Connection, edit sender: Sender) -> Exit {
+  name = sender.name
+  tasks.cancel_when(
+    () => converse(edit connection, edit sender),
+    () => wait_until_overdue(name),
+  ) catch failure {
+    return match failure {
+      Canceled(_) => if sender.is_waiting_on_guest() { :stopped_reading } else { :fell_behind }
+      listener.EndReason(:aborted) => :broken
+      listener.EndReason(reason) => :ended(reason)
+    }
+  }
+
+  :quit
+}
+
+// Takes commands and sends mail until the guest quits. Both stop during a line that's too long.
+fn converse(edit connection: listener.Connection, edit sender: Sender) {
+  name = sender.name
+  loop {
+    stop = tasks.cancel_when_with(
+      edit sender,
+      () => take_commands(edit connection, name),
+      running => running.run(guest_timeout),
+    )
+    match stop {
+      :quit => return
+      :long_line => refuse_long_line(edit connection, edit sender)
+    }
+  }
+}
+
+fn refuse_long_line(edit connection: listener.Connection, edit sender: Sender) {
+  cancelable(() => connection.skip_line())
+  sender.answer_after_pause(too_long)
+}
+
+// Why `take_commands` has returned.
+type Stop = quit | long_line
+
+fn take_commands(edit connection: listener.Connection, name: Name) -> Stop {
+  // No request is carried out for a guest who is too far behind, or has been told so.
+  claim before state.ask(asker, _) { last wait_until_caught_up(asker) returned true }
+
+  loop {
+    input = next_line(edit connection, name) catch listener.EndReason.too_long { return :long_line }
+    if not wait_until_caught_up(name, forever) { fail Canceled {} }
+    line = input else continue  // They fell behind before a line came, and have now caught up.
+    if line.trim().is_empty() { continue }
+    typed = command.parse(line) catch mistake {
+      state.answer(name, "! {mistake.advice}")
+      continue
+    }
+
+    match typed {
+      :request(request) => state.ask(name, request)
+      :help => state.answer(name, screen.help())
+      :quit => return :quit
+    }
+  }
+}
+
+// Returns none if the guest falls too far behind first. Nothing more is read from them until they
+// catch up, since a long line would stop the very mail that they have to catch up on.
 fn next_line(edit connection: listener.Connection, name: Name) -> List<u8>? {
   connection.mark_idle()
-  connection.read_line_or(
-    max_line_size,
-    state.backlog_signal(name),
-    () => state.is_too_far_behind(name),
+  cancelable(
+    () => connection.read_line_or(
+      max_line_size,
+      state.backlog_signal(name),
+      () => state.is_too_far_behind(name),
+    )
   )
 }
 
-// The listener calls this whenever a connection ends, unless handle_connection returned normally.
-pub fn send_goodbye(socket: net.Conn, reason: listener.EndReason) {
-  match reason {
-    :full => _ = Net.write(socket, "! The fairground is full.\n")
-    :too_long => _ = Net.write(socket, "{too_long}\n")
-    :idle => _ = Net.write(socket, "You've been quiet for too long. Goodbye.\n")
-    :draining => _ = Net.write(socket, "The fairground is closing. Goodbye.\n")
-    :stopped(_) | :closed | :aborted => {}
+// The listener fails any canceled read with `:draining`. This keeps that for a real shutdown.
+fn cancelable<R>(reading: fn() -> R fails listener.EndReason) -> R {
+  reading() catch :draining {
+    if listener.is_draining() { fail listener.EndReason.draining }
+    fail Canceled {}
   }
+}
+
+// Returns once the guest has been too far behind for too long, or this is canceled.
+fn wait_until_overdue(name: Name) {
+  while state.backlog_signal(name).wait_until(forever, () => state.is_too_far_behind(name)) {
+    if not wait_until_caught_up(name, time_to_catch_up) { return }
+  }
+}
+
+// Returns false if the time runs out or this is canceled.
+fn wait_until_caught_up(name: Name, timeout: Duration) -> Bool {
+  state.backlog_signal(name).wait_until(timeout, () => not state.is_too_far_behind(name))
 }
