@@ -33,15 +33,14 @@ pub type Request =
   | vote(Tune)
   | say(Speech)
 
-pub table Mistake | advice: Str {
-  unknown_command | "That isn't a command. Type `help` to see them."
-  bad_size        | "Name a size from 4 to 10, as in: fill 6"
-  no_animals      | "Name your animals, best first, as in: try lion swan"
-  unknown_animal  | "There's no such animal."
-  two_paces       | "You can only walk at one pace."
-  unknown_tune    | "Name one tune, as in: vote tango"
-  bad_speech      | "Say 1 to {max_speech_size} plain characters, as in: say good luck"
-}
+pub type Mistake =
+  | unknown_command
+  | bad_size
+  | no_animals
+  | unknown_animal
+  | two_paces
+  | unknown_tune
+  | bad_speech
 
 pub fn parse(line: [u8]) -> Command fails Mistake {
   (verb, rest) = line.trim_start().cut(' ')

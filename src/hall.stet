@@ -74,11 +74,11 @@ pub fn Hall.join(edit self, name: Name) fails JoinRefusal {
 
   if @guests.has(name) { fail JoinRefusal.name_taken }
   if @guests.size >= max_guests { fail JoinRefusal.hall_full }
-  @tell_news_of(name, "{name} arrives.")
+  @tell_news_of(name, screen.arrival(name))
   @guests.push(name)
-  @tell(name, "Hello, {name}. Type `help` for the rules, or `ready` to play the next game.")
+  @tell(name, screen.greeting(name))
   @who(name)
-  if @game is not none { @tell(name, "A game is under way. Type `look` to see it.") }
+  if @game is not none { @tell(name, screen.game_under_way) }
 }
 
 pub fn Hall.leave(edit self, name: Name) {
@@ -88,7 +88,7 @@ pub fn Hall.leave(edit self, name: Name) {
   @guests.retain(guest => guest != name)
   @line.retain(entrant => entrant.name != name)
   @last_spoke.swap_remove(name)
-  @tell_news_of(name, "{name} leaves.")
+  @tell_news_of(name, screen.departure(name))
   if edit @game is some(current) { current.withdraw(name) }
 }
 
@@ -132,7 +132,7 @@ pub fn Hall.handle(edit self, name: Name, request: Request, now: MonotonicTime) 
       texts_for(guest, @mail)
         == texts_for(guest, old @mail)
           + if (old self).must_wait(name, now) {
-            if guest == name { [Text(too_soon_to_speak)] } else { [] }
+            if guest == name { [Text("! Wait a moment before you say more.")] } else { [] }
           } else if guest == name and @game is some(current) and not current.still_in.has(name) {
             [screen.spoken_line(name, speech) + "\nThose still in the game can't hear you."]
           } else if guest == name
@@ -167,33 +167,29 @@ pub fn Hall.handle(edit self, name: Name, request: Request, now: MonotonicTime) 
 
 fn Hall.who(edit self, name: Name) {
   computers = @game?.players.filter(is_computer) else []
-  entries = @guests.map(guest => "{guest}{@status(guest)}")
-    + computers.map(computer => "{computer}{@status(computer)}")
-  @tell(name, "Here: {entries.join(", ")}.")
+  entries = @guests.map(guest => screen.roll_entry(guest, @status(guest)))
+    + computers.map(computer => screen.roll_entry(computer, @status(computer)))
+  @tell(name, screen.roll_call(entries))
 }
 
-fn Hall.status(self, name: PlayerName) -> Str {
-  if @is_in_line(name) { return " (ready)" }
-  current = @game else return ""
+fn Hall.status(self, name: PlayerName) -> screen.Status {
+  if @is_in_line(name) { return :ready }
+  current = @game else return :watching
   if current.still_in.has(name) {
-    " (playing)"
+    :playing
   } else if current.is_out(name) {
-    " (out)"
+    :out
   } else {
-    ""
+    :watching
   }
 }
 
 fn Hall.look(edit self, name: Name, now: MonotonicTime) {
   if @game?.round is not none { return @tell(name, @round_screen(name, now)) }
-  next = if @game is none { "The game" } else { "The next round" }
   @tell(name, match @deadline {
-    some(time) => "{next} starts in {screen.seconds(time - now)}."
-    none => {
-      ready = if @is_in_line(name) { "" } else { "`ready` to get in line, or " }
-      "A game needs {min_players} players, and has {@line.size} so far. "
-        + "Type {ready}`fill` to play with computers."
-    }
+    some(time) if @game is none => screen.game_countdown(time - now)
+    some(time) => screen.round_countdown(time - now)
+    none => screen.players_needed(@line.size, @is_in_line(name))
   })
 }
 
@@ -207,42 +203,35 @@ fn Hall.has_enough_in_line(self) -> Bool {
   @line.size >= min_players or @line.any(entrant => entrant.game_size is not none)
 }
 
-const still_playing = "! You're still in this game."
-
 fn Hall.ready(edit self, name: Name) {
-  if @is_playing(name) { return @tell(name, still_playing) }
-  if @is_in_line(name) { return @tell(name, "! You're already in line.") }
+  if @is_playing(name) { return @tell(name, screen.still_playing) }
+  if @is_in_line(name) { return @tell(name, screen.already_in_line) }
   @get_in_line(name)
-  if not @has_enough_in_line() {
-    @tell(name, "Type `fill` to have computers take the empty places.")
-  }
+  if not @has_enough_in_line() { @tell(name, screen.fill_hint) }
 }
 
 fn Hall.fill(edit self, name: Name, size: GameSize) {
-  if @is_playing(name) { return @tell(name, still_playing) }
+  if @is_playing(name) { return @tell(name, screen.still_playing) }
   if not @is_in_line(name) { @get_in_line(name) }
   place = @line.find_where(entrant => entrant.name == name) else panic("they aren't in line")
   had_asked = @line[place].game_size is not none
   @line[place].game_size = size
-  @tell(name, "You ask for a game of {size}, with computers in the empty places.")
-  if not had_asked {
-    @tell_news_of(name, "{name} asks for computer players.", skipped: name)
-  }
+  @tell(name, screen.your_fill(size))
+  if not had_asked { @tell_news_of(name, screen.fill_news(name), skipped: name) }
 }
 
 fn Hall.get_in_line(edit self, name: Name) {
   proved require not @is_in_line(name)
 
   @line.push(Entrant { name })
-  news = "{name} is ready for the next game ({@line.size} in line, {min_players} needed)."
-  @tell_news_of(name, news)
+  @tell_news_of(name, screen.readiness(name, @line.size))
 }
 
 fn Hall.choose(edit self, name: Name, choices: [Animal], pace: Pace) {
   had_chosen = @has_chosen(name)
   reply = @take_list(name, choices, pace)
   @tell(name, reply)
-  if @has_chosen(name) and not had_chosen { @tell_everyone("{name} has chosen.") }
+  if @has_chosen(name) and not had_chosen { @tell_everyone(screen.choice_news(name)) }
 }
 
 // Returns the reply, which only that player may see.
@@ -256,25 +245,16 @@ fn Hall.has_chosen(self, name: Name) -> Bool { @game?.round?.has_chosen(name) ==
 
 fn Hall.vote(edit self, name: Name, tune: Tune) {
   is_counted = edit @game is some(current) and current.vote(name, tune)
-  @tell(
-    name,
-    if is_counted {
-      "You vote for the {tune.name}."
-    } else {
-      "! Only players who are out can vote."
-    },
-  )
+  @tell(name, if is_counted { screen.your_vote(tune) } else { screen.only_out_can_vote })
 }
 
 spec fn Hall.must_wait(self, name: Name, now: MonotonicTime) -> Bool {
   @last_spoke.get(name) is some(time) and now - time < 2s
 }
 
-const too_soon_to_speak = "! Wait a moment before you say more."
-
 fn Hall.say(edit self, name: Name, speech: Speech, now: MonotonicTime) {
   if @last_spoke.get(name) is some(time) and now - time < wait_between_speeches {
-    return @tell(name, too_soon_to_speak)
+    return @tell(name, screen.too_soon_to_speak)
   }
 
   @last_spoke[name] = now
@@ -283,7 +263,7 @@ fn Hall.say(edit self, name: Name, speech: Speech, now: MonotonicTime) {
 
   // It's one letter, so that a speaker who is far behind gets both lines or neither.
   is_unheard = @game is not none and not @is_playing(name)
-  echo = if is_unheard { line + "\nThose still in the game can't hear you." } else { line }
+  echo = if is_unheard { line + "\n{screen.unheard}" } else { line }
   @tell(name, echo, kind: :talk)
 }
 

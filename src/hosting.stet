@@ -79,7 +79,7 @@ fn Hall.gather(edit self, now: MonotonicTime, edit dice: Dice) {
   claim @line == if @game is none { old @line } else { (old @line)[min((old @line).size, 10)..] }
 
   if not @has_enough_in_line() {
-    if @deadline.take() is not none { @tell_everyone("The game is on hold for want of players.") }
+    if @deadline.take() is not none { @tell_everyone(screen.on_hold) }
   } else if @line.size >= min(@guests.size, max_players) or @is_past_deadline(now) {
     entrants = copy @line.first_items(max_players)
     @line.remove_range(0, entrants.size)
@@ -87,9 +87,7 @@ fn Hall.gather(edit self, now: MonotonicTime, edit dice: Dice) {
     @announce_round(now)
   } else if @deadline is none {
     @deadline = now + @timing.gathering
-    @tell_everyone(
-      "The game starts in {screen.seconds(@timing.gathering)}. Type `ready` to be in it."
-    )
+    @tell_everyone(screen.last_call(@timing.gathering))
   }
 }
 
@@ -174,25 +172,19 @@ fn Hall.stop_music(edit self, now: MonotonicTime) {
 
   edit current = @game else panic("there's no game")
   ending = current.stop_music()
-  verdict = screen.verdict(ending, current.seatless_rounds)
+  report = screen.round_result(ending, current.seatless_rounds)
   is_over = current.is_over()
   voters = @guests.filter(guest => current.is_out(guest))
-  @tell_everyone("\n{screen.story(ending)}\n{verdict}")
+  @tell_everyone(report)
   if is_over { return }
 
   @deadline = now + @timing.pause
   @mail.append(voters.map(voter => Letter { to: voter, text: screen.ballot(), kind: :news }))
-  @tell_everyone("The next round starts in {screen.seconds(@timing.pause)}.")
+  @tell_everyone(screen.round_countdown(@timing.pause))
 }
 
 fn Hall.end_game(edit self, winners: [PlayerName]) {
-  result: Text = match winners {
-    [] => "Nobody wins this game."
-    [name] => "{name} wins the game!"
-    else => "The computers win the game!"
-  }
-
-  @tell_everyone("{result} Type `ready` to play the next one.")
+  @tell_everyone(screen.game_result(winners))
   @game = none
   @deadline = none
 }

@@ -1,5 +1,6 @@
 // The letters that guests are sent, and the outbox in which each guest's letters wait.
 import ./command { Name }
+import ./screen
 
 pub type Kind =
   | news    // what a guest is told unasked
@@ -58,7 +59,7 @@ pub fn Outbox.add(edit self, letter: Letter) {
   if letter.kind is :talk and @size() + letter.text.size > max_outbox_size { return }
   @is_last = letter.kind is :news and @news_size + letter.text.size > max_outbox_size
 
-  text: Str = if @is_last { "You fell too far behind." } else { letter.text }
+  text: Str = if @is_last { screen.fell_behind } else { letter.text }
   match letter.kind {
     :news => @news_size += text.size + 1
     :answer => @answer_size += text.size + 1

@@ -1,9 +1,43 @@
-// How the game looks to the players.
+// The words that the server sends. Other modules decide who is told what, and get the words here.
+// The one exception is a clue's sentence, which stays in clue.stet beside the rule that it states.
 import ./carousel { Animal, Beat, Pace, Ring, Tune, reach, track_size }
-import ./command { Name, Speech, max_speech_size }
-import ./game { Changeover, max_seatless_rounds }
+import ./command { Mistake, Name, Speech, max_name_size, max_speech_size }
+import ./game { Changeover, GameSize, max_seatless_rounds, min_players }
+import ./player { PlayerName }
 import ./round { Cell, Ending, Hand, ListRefusal, Picture, Round }
 import ./scramble { Attempt }
+
+// Coming and going.
+
+pub const welcome = "Welcome to Carousel Musical Chairs! What's your name?"
+pub const bad_name = "! A name is up to {max_name_size} letters and digits, a letter first."
+pub const name_taken = "! That name is taken. Try another."
+pub const too_many_visits = "! Too many have come in from your address. Try again in a moment."
+pub const hall_full = "! The fairground is full."
+pub const game_under_way = "A game is under way. Type `look` to see it."
+pub const goodbye = "Goodbye."
+pub const quiet_too_long = "You've been quiet for too long. Goodbye."
+pub const closing = "The fairground is closing. Goodbye."
+pub const fell_behind = "You fell too far behind."
+
+pub fn greeting(name: Name) -> Text {
+  "Hello, {name}. Type `help` for the rules, or `ready` to play the next game."
+}
+
+pub fn arrival(name: Name) -> Text { "{name} arrives." }
+pub fn departure(name: Name) -> Text { "{name} leaves." }
+
+pub table Status | label: Str {
+  watching       | ""
+  ready          | " (ready)"
+  playing        | " (playing)"
+  out            | " (out)"
+}
+
+pub fn roll_entry(name: PlayerName, status: Status) -> Text { "{name}{status.label}" }
+pub fn roll_call(entries: [Text]) -> Text { "Here: {entries.join(", ")}." }
+
+// Typing commands.
 
 pub fn help() -> Text {
   """
@@ -27,6 +61,62 @@ pub fn help() -> Text {
       quit           leave
     """
 }
+
+pub const line_too_long = "! That line is too long."
+
+pub table advice(mistake: Mistake) -> Text {
+  :unknown_command => "! That isn't a command. Type `help` to see them."
+  :bad_size        => "! Name a size from 4 to 10, as in: fill 6"
+  :no_animals      => "! Name your animals, best first, as in: try lion swan"
+  :unknown_animal  => "! There's no such animal."
+  :two_paces       => "! You can only walk at one pace."
+  :unknown_tune    => "! Name one tune, as in: vote tango"
+  :bad_speech      => "! Say 1 to {max_speech_size} plain characters, as in: say good luck"
+}
+
+// Talk.
+
+pub const too_soon_to_speak = "! Wait a moment before you say more."
+pub const unheard = "Those still in the game can't hear you."
+
+pub fn spoken_line(speaker: Name, speech: Speech) -> Text {
+  // Whatever is said, it's one line of printable ASCII that begins with the speaker's name.
+  claim result.starts_with("{speaker} says: ") and result.ends_with(speech)
+  claim every byte in result.bytes { 32 <= byte <= 126 }
+
+  "{speaker} says: {speech}"
+}
+
+// The line for the next game.
+
+pub const still_playing = "! You're still in this game."
+pub const already_in_line = "! You're already in line."
+pub const fill_hint = "Type `fill` to have computers take the empty places."
+pub const on_hold = "The game is on hold for want of players."
+
+pub fn readiness(name: Name, line_size: Size) -> Text {
+  "{name} is ready for the next game ({line_size} in line, {min_players} needed)."
+}
+
+pub fn your_fill(size: GameSize) -> Text {
+  "You ask for a game of {size}, with computers in the empty places."
+}
+
+pub fn fill_news(name: Name) -> Text { "{name} asks for computer players." }
+
+pub fn players_needed(line_size: Size, is_in_line: Bool) -> Text {
+  ready = if is_in_line { "" } else { "`ready` to get in line, or " }
+  "A game needs {min_players} players, and has {line_size} so far. "
+    + "Type {ready}`fill` to play with computers."
+}
+
+pub fn game_countdown(time_left: Duration) -> Text { "The game starts in {seconds(time_left)}." }
+
+pub fn last_call(time_left: Duration) -> Text {
+  "{game_countdown(time_left)} Type `ready` to be in it."
+}
+
+// A round, while the music plays.
 
 // All that one guest is shown of a round. Only a player who is in it has a chart.
 pub fn round_page(number: Int, picture: Picture, own_chart: Text?, time_left: Duration) -> Text {
@@ -124,14 +214,6 @@ pub fn your_plan(choices: [Animal], pace: Pace) -> Text {
   "You'll walk at a {pace.name} pace and try for the {animals}."
 }
 
-pub fn spoken_line(speaker: Name, speech: Speech) -> Text {
-  // Whatever is said, it's one line of printable ASCII that begins with the speaker's name.
-  claim result.starts_with("{speaker} says: ") and result.ends_with(speech)
-  claim every byte in result.bytes { 32 <= byte <= 126 }
-
-  "{speaker} says: {speech}"
-}
-
 pub table list_refusal(refusal: ListRefusal) -> Text {
   :not_walking      => "! You aren't in a round just now."
   :too_many(limit)  => "! You can list {limit.with_noun("animal", "animals")} at most."
@@ -139,8 +221,17 @@ pub table list_refusal(refusal: ListRefusal) -> Text {
   :repeated(animal) => "! You listed the {animal.name} twice."
 }
 
+pub fn choice_news(name: Name) -> Text { "{name} has chosen." }
+
+// The end of a round, and the break after it.
+
+// All that everyone is told as the music stops.
+pub fn round_result(ending: Ending, seatless_rounds: Size) -> Text {
+  "\n{story(ending)}\n{verdict(ending, seatless_rounds)}"
+}
+
 // Tells the scramble one try at a time, and then who ended up where.
-pub fn story(ending: Ending) -> Text {
+fn story(ending: Ending) -> Text {
   var lines: List<Text> = ["*** The music stops on beat {ending.beat}! ***"]
   for place, name in ending.names {
     pace = ending.paces[place]
@@ -187,7 +278,7 @@ fn tie_note(ending: Ending, attempt: Attempt, rival: Size) -> Str {
 }
 
 // `seatless_rounds` is how many there have been in a row, counting this round.
-pub fn verdict(ending: Ending, seatless_rounds: Size) -> Text {
+fn verdict(ending: Ending, seatless_rounds: Size) -> Text {
   if ending.is_seatless() { return seatless_verdict(seatless_rounds) }
   out = ending.standing()
   if out.is_empty() { "Everyone got a seat." } else { "Out: {out.join(", ")}." }
@@ -230,4 +321,22 @@ pub fn ballot() -> Text {
   lines.join("\n")
 }
 
-pub fn seconds(time: Duration) -> Text { time.ms().ceil_div(1000).with_noun("second", "seconds") }
+pub const only_out_can_vote = "! Only players who are out can vote."
+
+pub fn your_vote(tune: Tune) -> Text { "You vote for the {tune.name}." }
+
+pub fn round_countdown(time_left: Duration) -> Text {
+  "The next round starts in {seconds(time_left)}."
+}
+
+pub fn game_result(winners: [PlayerName]) -> Text {
+  outcome: Text = match winners {
+    [] => "Nobody wins this game."
+    [name] => "{name} wins the game!"
+    else => "The computers win the game!"
+  }
+
+  "{outcome} Type `ready` to play the next one."
+}
+
+fn seconds(time: Duration) -> Text { time.ms().ceil_div(1000).with_noun("second", "seconds") }

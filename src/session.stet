@@ -5,14 +5,13 @@ import net
 import tasks
 import server/listener
 import server/rate
-import ./command { Name, max_name_size }
+import ./command { Name }
 import ./hall { max_guests }
 import ./screen
 import ./sender { Sender }
 import ./state { Guest }
 
 const max_line_size = 256
-const too_long = "! That line is too long."
 
 // How long a guest may go without typing, or without reading. It's enough to watch a whole game.
 const guest_timeout = 1h
@@ -45,7 +44,7 @@ pub fn handle_connection(edit connection: listener.Connection) {
   match serve_guest(edit connection, edit sender) {
     :quit => {
       see_out(edit connection, guest, sender)
-      connection.send("Goodbye.\n")
+      send_line(edit connection, screen.goodbye)
     }
     :ended(reason) => {
       see_out(edit connection, guest, sender)
@@ -68,14 +67,19 @@ fn see_out(edit connection: listener.Connection, take guest: Guest, take sender:
 
 // The listener calls this whenever a connection ends, unless handle_connection returned normally.
 pub fn send_goodbye(socket: net.Conn, reason: listener.EndReason) {
-  match reason {
-    :full => _ = Net.write(socket, "! The fairground is full.\n")
-    :too_long => _ = Net.write(socket, "{too_long}\n")
-    :idle => _ = Net.write(socket, "You've been quiet for too long. Goodbye.\n")
-    :draining => _ = Net.write(socket, "The fairground is closing. Goodbye.\n")
-    :stopped(_) | :closed | :aborted => {}
+  line: Str = match reason {
+    :full => screen.hall_full
+    :too_long => screen.line_too_long  // Only a client with no name is disconnected for this.
+    :idle => screen.quiet_too_long
+    :draining => screen.closing
+    :stopped(_) | :closed | :aborted => return
   }
+
+  _ = Net.write(socket, "{line}\n")
 }
+
+// This bypasses the outbox, so it's only for before a guest joins and after they leave.
+fn send_line(edit connection: listener.Connection, line: Str) { connection.send("{line}\n") }
 
 // Returns none if there's no room for another guest.
 fn ask_name(edit connection: listener.Connection) -> Guest? {
@@ -87,27 +91,27 @@ fn ask_name(edit connection: listener.Connection) -> Guest? {
     last listener.Connection.source(_) returned source and key == "{source}"
   }
 
-  connection.send("Welcome to Carousel Musical Chairs! What's your name?\n")
+  send_line(edit connection, screen.welcome)
   loop {
     connection.mark_idle()  // A shutdown doesn't wait for a connection that is between requests.
     name = command.parse_name(connection.read_line(max_line_size)) else {
-      connection.send("! A name is up to {max_name_size} letters and digits, a letter first.\n")
+      send_line(edit connection, screen.bad_name)
       continue
     }
 
     if not rate.spend(visits, "{connection.source()}", 1) {
-      connection.send("! Too many have come in from your address. Try again in a moment.\n")
+      send_line(edit connection, screen.too_many_visits)
       continue
     }
 
     return state.join(name) catch refusal {
       match refusal {
         :name_taken => {
-          connection.send("! That name is taken. Try another.\n")
+          send_line(edit connection, screen.name_taken)
           continue
         }
         :hall_full => {
-          connection.send("! The fairground is full.\n")
+          send_line(edit connection, screen.hall_full)
           none
         }
       }
@@ -153,7 +157,7 @@ fn converse(edit connection: listener.Connection, edit sender: Sender) {
 
 fn refuse_long_line(edit connection: listener.Connection, edit sender: Sender) {
   cancelable(() => connection.skip_line())
-  sender.answer_after_pause(too_long)
+  sender.answer_after_pause(screen.line_too_long)
 }
 
 // Why `take_commands` has returned.
@@ -169,7 +173,7 @@ fn take_commands(edit connection: listener.Connection, name: Name) -> Stop {
     line = input else continue  // They fell behind before a line came, and have now caught up.
     if line.trim().is_empty() { continue }
     typed = command.parse(line) catch mistake {
-      state.answer(name, "! {mistake.advice}")
+      state.answer(name, screen.advice(mistake))
       continue
     }
 
