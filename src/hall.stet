@@ -217,14 +217,16 @@ fn Hall.fill(edit self, name: Name, size: GameSize) {
   had_asked = @line[place].game_size is not none
   @line[place].game_size = size
   @tell(name, screen.your_fill(size))
-  if not had_asked { @tell_news_of(name, screen.fill_news(name), skipped: name) }
+  if not had_asked { @tell_news_of(name, screen.fill_news(name)) }
 }
 
 fn Hall.get_in_line(edit self, name: Name) {
   proved require not @is_in_line(name)
 
   @line.push(Entrant { name })
-  @tell_news_of(name, screen.readiness(name, @line.size))
+  news = screen.readiness(name, @line.size)
+  @tell(name, news)
+  @tell_news_of(name, news)
 }
 
 fn Hall.choose(edit self, name: Name, choices: [Animal], pace: Pace) {
@@ -259,15 +261,56 @@ fn Hall.say(edit self, name: Name, speech: Speech, now: MonotonicTime) {
 
   @last_spoke[name] = now
   line = screen.spoken_line(name, speech)
-  @tell_news_of(name, line, skipped: name, kind: :talk)
+  @post_to_each(@audience_of(name), line, :talk)
 
   // It's one letter, so that a speaker who is far behind gets both lines or neither.
   is_unheard = @game is not none and not @is_playing(name)
   echo = if is_unheard { line + "\n{screen.unheard}" } else { line }
-  @tell(name, echo, kind: :talk)
+  @post(name, echo, :talk)
 }
 
-fn Hall.tell(edit self, name: Name, text: Str, kind: Kind = :news) {
+// The other guests who hear what this one does or says. Those who are still in a game only hear of
+// each other, so that nobody else can scroll their clues away.
+fn Hall.audience_of(self, subject: Name) -> List<Name> {
+  claim result.all_distinct(name => name)
+  claim every guest: Name {
+    result.has(guest)
+      == (@guests.has(guest)
+        and guest != subject
+        and (@is_playing(subject) or not @is_playing(guest)))
+  }
+
+  @guests.filter(guest => guest != subject and (@is_playing(subject) or not @is_playing(guest)))
+}
+
+fn Hall.tell_news_of(edit self, subject: Name, text: Str) {
+  @post_to_each(@audience_of(subject), text, :news)
+}
+
+fn Hall.tell_everyone(edit self, text: Str) {
+  claim @is_sent_to_everyone(old self, [Text(text)])
+
+  @post_to_each(copy @guests, text, :news)
+}
+
+fn Hall.tell(edit self, name: Name, text: Str) { @post(name, text, :news) }
+
+fn Hall.post_to_each(edit self, names: [Name], text: Str, kind: Kind) {
+  proved require names.all_distinct(name => name)
+  claim identical(self, Hall { ..old self, mail: @mail })
+  claim every guest: Name {
+    texts_for(guest, @mail)
+      == if names.has(guest) {
+        texts_for(guest, old @mail) + [Text(text)]
+      } else {
+        texts_for(guest, old @mail)
+      }
+  }
+
+  for name in names { @post(name, text, kind) }
+}
+
+fn Hall.post(edit self, name: Name, text: Str, kind: Kind) {
   claim every guest: Name {
     texts_for(guest, @mail)
       == if guest == name {
@@ -278,39 +321,6 @@ fn Hall.tell(edit self, name: Name, text: Str, kind: Kind = :news) {
   }
 
   @mail.push(Letter { to: name, text, kind })
-}
-
-fn Hall.tell_everyone(edit self, text: Str) {
-  claim @is_sent_to_everyone(old self, [Text(text)])
-
-  for guest in copy @guests { @tell(guest, text) }
-}
-
-// Those who are in a game only hear of each other, so that nobody else can scroll their clues away.
-fn Hall.tell_news_of(
-  edit self,
-  subject: Name,
-  text: Str,
-  skipped: Name? = none,
-  kind: Kind = :news,
-) {
-  claim identical(self, Hall { ..old self, mail: @mail })
-  claim every guest: Name {
-    texts_for(guest, @mail)
-      == if @guests.has(guest)
-          and guest != skipped
-          and (@is_playing(subject) or not @is_playing(guest)) {
-            texts_for(guest, old @mail) + [Text(text)]
-          } else {
-            texts_for(guest, old @mail)
-          }
-  }
-
-  for guest in copy @guests {
-    if guest != skipped and (@is_playing(subject) or not @is_playing(guest)) {
-      @tell(guest, text, kind)
-    }
-  }
 }
 
 // What this mail says to one guest.
