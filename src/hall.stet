@@ -10,7 +10,7 @@ import ./player { PlayerName, is_computer }
 import ./round { Round }
 import ./screen
 
-part hosting, secrecy
+part hosting, promises, secrecy
 
 pub const max_guests = 100
 const wait_between_speeches = 2s
@@ -37,36 +37,6 @@ pub type Hall {
 pub fn Hall.new(timing: Timing) -> Hall { Hall { timing } }
 
 pub fn Hall.take_mail(edit self) -> List<Letter> { replace(edit @mail, []) }
-
-// Nothing that a guest does moves the deadline, or starts or ends a game or a round by itself.
-pub spec fn Hall.keeps_time_with(self, earlier: Hall) -> Bool {
-  @deadline == earlier.deadline
-    and @timing == earlier.timing
-    and @game?.round_number == earlier.game?.round_number
-    and (@game?.round is none) == (earlier.game?.round is none)
-}
-
-// Whatever someone who isn't in the game does, those who are in it are sent nothing.
-spec fn Hall.spares_players(self, earlier: Hall, actor: Name) -> Bool {
-  if earlier.game is some(current) and not current.still_in.has(actor) {
-    every guest: Name {
-      if current.still_in.has(guest) { texts_for(guest, @mail) == texts_for(guest, earlier.mail) }
-    }
-  }
-}
-
-// Everyone but the actor keeps their place and request in line, their place in the game and their
-// hand.
-spec fn Hall.leaves_others_alone(self, earlier: Hall, actor: Name) -> Bool {
-  @line.filter(entrant => entrant.name != actor)
-      == earlier.line.filter(entrant => entrant.name != actor)
-    and every other: PlayerName {
-      if other != actor {
-        @game?.still_in.has(other) == earlier.game?.still_in.has(other)
-          and @game?.round?.hand_of(other) == earlier.game?.round?.hand_of(other)
-      }
-    }
-}
 
 pub fn Hall.join(edit self, name: Name) fails JoinRefusal {
   claim @keeps_time_with(old self)
@@ -95,63 +65,11 @@ pub fn Hall.leave(edit self, name: Name) {
 pub fn Hall.handle(edit self, name: Name, request: Request, now: MonotonicTime) {
   claim @keeps_time_with(old self)
   claim @spares_players(old self, name) and @leaves_others_alone(old self, name)
-
-  // Anyone who isn't in a game can get in line, at the back.
-  claim if request is :ready and not @is_playing(name) and not (old self).is_in_line(name) {
-    @line == old @line + [Entrant { name }]
-  }
-
-  // `fill` does the same, or keeps the place that they have, and replaces any size they asked for.
-  claim if request is :fill(size) and not @is_playing(name) {
-    asking = Entrant { name, game_size: size }
-    @line == match (old @line).find_where(entrant => entrant.name == name) {
-      some(place) => (old @line).with_item_at(place, asking)
-      none => old @line + [asking]
-    }
-  }
-
-  // Someone who is still in a game can't change the line.
-  claim if @is_playing(name) { @line == old @line }
-
-  // A player's latest good list is the one that the round holds.
-  claim if request is :try_for(choices, pace)
-      and (old @game)?.round is some(playing)
-      and playing.accepts(name, choices) {
-    @game?.round?.hand_of(name) is some(hand) and hand.choices == choices and hand.pace == pace
-  }
-
-  // Talking never changes a list, a vote, a place in line or a deadline.
-  claim if request is :say(_) {
-    identical(self, Hall { ..old self, last_spoke: @last_spoke, mail: @mail })
-  }
-
-  // A `say` is heard unless it's too soon, and then only the speaker is told. A speaker whom the
-  // players can't hear is told that too.
+  claim @changes_line_as_asked(old self, name, request)
+  claim @holds_latest_list(old self, name, request)
+  claim @starts_wait_if_heard(old self, name, request, now)
   claim if request is :say(speech) {
-    every guest: Name {
-      texts_for(guest, @mail)
-        == texts_for(guest, old @mail)
-          + if (old self).must_wait(name, now) {
-            if guest == name { [Text("! Wait a moment before you say more.")] } else { [] }
-          } else if guest == name and @game is some(current) and not current.still_in.has(name) {
-            [screen.spoken_line(name, speech) + "\nThose still in the game can't hear you."]
-          } else if guest == name
-              or (@guests.has(guest) and (@is_playing(name) or not @is_playing(guest))) {
-                [screen.spoken_line(name, speech)]
-              } else {
-                []
-              }
-    }
-  }
-
-  // Only an accepted `say` starts a wait, and only for the speaker.
-  claim every guest: Name {
-    @last_spoke.get(guest)
-      == if guest == name and request is :say(_) and not (old self).must_wait(name, now) {
-        some(now)
-      } else {
-        (old @last_spoke).get(guest)
-      }
+    @only_talks(old self) and @passes_on(old self, name, screen.spoken_line(name, speech), now)
   }
 
   match request {
@@ -250,10 +168,6 @@ fn Hall.vote(edit self, name: Name, tune: Tune) {
   @tell(name, if is_counted { screen.your_vote(tune) } else { screen.only_out_can_vote })
 }
 
-spec fn Hall.must_wait(self, name: Name, now: MonotonicTime) -> Bool {
-  @last_spoke.get(name) is some(time) and now - time < 2s
-}
-
 fn Hall.say(edit self, name: Name, speech: Speech, now: MonotonicTime) {
   if @last_spoke.get(name) is some(time) and now - time < wait_between_speeches {
     return @tell(name, screen.too_soon_to_speak)
@@ -321,22 +235,4 @@ fn Hall.post(edit self, name: Name, text: Str, kind: Kind) {
   }
 
   @mail.push(Letter { to: name, text, kind })
-}
-
-// What this mail says to one guest.
-spec fn texts_for(guest: Name, mail: [Letter]) -> [Text] {
-  opaque
-  mail.filter(letter => letter.to == guest).map(letter => letter.text)
-}
-
-// Whether each guest has been sent these texts since `earlier`, and nothing else has happened.
-spec fn Hall.is_sent_to_everyone(self, earlier: Hall, texts: [Text]) -> Bool {
-  identical(self, Hall { ..earlier, mail: @mail }) and every guest: Name {
-    texts_for(guest, @mail)
-      == if @guests.has(guest) {
-        texts_for(guest, earlier.mail) + texts
-      } else {
-        texts_for(guest, earlier.mail)
-      }
-  }
 }

@@ -37,21 +37,6 @@ pub fn Hall.advance(edit self, now: MonotonicTime, edit dice: Dice) {
   if @game is none { @gather(now, edit dice) }
 }
 
-spec fn Hall.is_time_to_stop(self, now: MonotonicTime) -> Bool {
-  @game is some(current)
-    and not current.is_over()
-    and current.round is some(playing)
-    and ((@deadline is some(time) and now >= time)
-      or every walker in playing.walkers { walker.has_chosen() })
-}
-
-spec fn Hall.is_time_to_start(self, now: MonotonicTime) -> Bool {
-  (@line.size >= 4 or any entrant in @line { entrant.game_size is not none })
-    and (@line.size >= @guests.size
-      or @line.size >= 10
-      or (@deadline is some(time) and now >= time))
-}
-
 fn Hall.is_past_deadline(self, now: MonotonicTime) -> Bool {
   @deadline is some(time) and now >= time
 }
