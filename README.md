@@ -179,5 +179,5 @@ nothing of how long anything takes, and they trust the system's random numbers.
 The rules are in src/carousel.stet, scramble.stet, clue.stet, round.stet and game.stet, and take
 their chance from dice.stet. player.stet names the computers, and computer.stet plays for them.
 hall.stet and hosting.stet run games for whoever is connected, with the words from screen.stet. None
-of those does any input or output, which is left to session.stet and state.stet. alike.stet and
+of those does any input or output, which is left to session.stet and state.stet. round_proofs.stet, game_proofs.stet and
 secrecy.stet hold only proofs.

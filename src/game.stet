@@ -7,6 +7,8 @@ import ./player { PlayerName, is_computer }
 import ./round { Ending, Layout, ListRefusal, Round }
 import ./scramble { none_shared }
 
+part game_proofs
+
 pub const min_players = 4
 pub const max_players = 10
 pub const max_seatless_rounds = 4  // This many in a row call a game off.
@@ -94,34 +96,6 @@ pub spec fn Game.is_dealt_one_animal_short(self) -> Bool {
     and playing.animals.size == @still_in.size - 1
 }
 
-// Whether two games differ only in what the viewer mustn't learn.
-pub spec fn Game.is_alike(self, other: Game, viewer: Name) -> Bool {
-  @players == other.players
-    and @still_in == other.still_in
-    and @animals == other.animals
-    and @round_number == other.round_number
-    and @seatless_rounds == other.seatless_rounds
-    and @starters == other.starters
-    and identical(@votes, other.votes)
-    and match @round {
-      some(playing) => other.round is some(twin) and playing.is_alike(twin, viewer)
-      none => other.round is none
-    }
-}
-
-// Whether two games have just begun rounds that are dealt alike.
-pub spec fn Game.is_dealt_like(self, other: Game, viewer: Name) -> Bool {
-  @players == other.players
-    and @still_in == other.still_in
-    and @round_number == other.round_number
-    and @seatless_rounds == other.seatless_rounds
-    and @starters == other.starters
-    and identical(@votes, other.votes)
-    and @round is some(playing)
-    and other.round is some(twin)
-    and playing.is_dealt_like(twin, viewer)
-}
-
 pub fn Game.is_out(self, name: PlayerName) -> Bool {
   @players.has(name) and not @still_in.has(name)
 }
@@ -176,29 +150,6 @@ pub fn Game.stop_music(edit self) -> Ending {
   ending
 }
 
-// Each rider has an animal of their own, so there are no more riders than animals.
-proof fn riders_fit(riders: [PlayerName], ending: Ending, animals: [Animal]) {
-  spec seats = ending.scramble.seats
-
-  require riders.all_distinct(name => name) and ending.names.all_distinct(name => name)
-  require seats.size == ending.names.size and none_shared(seats)
-  require every seat in seats {
-    if seat is some(animal) { animals.has(animal) }
-  }
-
-  require every rider in riders {
-    any place, name in ending.names { name == rider and seats[place] is not none }
-  }
-
-  claim riders.size <= animals.size
-
-  pigeonhole(
-    riders,
-    rider => seats.get(ending.names.find(rider) else 0) else none,
-    animals.map(animal => some(animal)),
-  )
-}
-
 spec fn Game.keeps_other_votes(self, earlier: Game, name: Name) -> Bool {
   every other: Name {
     if other != name { @votes.get(other) == earlier.votes.get(other) }
@@ -230,7 +181,7 @@ fn Game.elect_tune(self, edit rng: Rng) -> Tune {
 pub data Changeover { removed: List<Animal>, votes: Size }
 
 pub fn Game.start_round(edit self, edit dice: Dice) -> Changeover {
-  require @round is none and not @is_over()
+  proved require @round is none and not @is_over()
   claim @still_in == old @still_in and @is_dealt_one_animal_short()
   claim @round is some(playing) and every other: Tune {
     (old self).votes_for(other) <= (old self).votes_for(playing.carousel.tune)
@@ -257,18 +208,6 @@ pub fn Game.start_round(edit self, edit dice: Dice) -> Changeover {
   @round_number += 1
   @round = round.deal(edit dice, tune, @still_in, @animals)
   Changeover { removed, votes }
-}
-
-// What `start_round` will show everyone. Only proofs call this.
-pub fn Game.preview(self, open: Rng) -> (Changeover, List<Animal>, Layout) {
-  var rng = open, animals = copy @animals
-  tune = @elect_tune(edit rng)
-  removed = take_away(edit animals, @still_in.size - 1, edit rng)
-  (
-    Changeover { removed, votes: @votes_for(tune) },
-    animals,
-    round.layout_from(rng, tune, @still_in),
-  )
 }
 
 // Removes animals at random until only `left` remain, and returns them.

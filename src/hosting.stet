@@ -96,6 +96,9 @@ fn players_for(entrants: [Entrant]) -> List<PlayerName> {
 }
 
 fn Hall.start_round(edit self, now: MonotonicTime, edit dice: Dice) {
+  proved require @game is some(current) and current.round is none and not current.is_over()
+  claim @game is some(current) and not current.is_over()
+
   // The animals that are announced are just those that were on the carousel and no longer are.
   claim Hall.announce_changeover.calls.size == 1
   claim (old @game) is some(earlier)
@@ -106,6 +109,18 @@ fn Hall.start_round(edit self, now: MonotonicTime, edit dice: Dice) {
           == (earlier.animals.has(animal) and not later.animals.has(animal))
       }
     }
+
+  // Each guest is told what has changed, and is then shown their own screen.
+  claim (old @game) is some(earlier) and every guest: Name {
+    texts_for(guest, @mail)
+      == if @guests.has(guest) {
+        texts_for(guest, old @mail)
+          + screen.changeover(earlier.preview(old dice.open).0)
+          + [@round_screen(guest, now)]
+      } else {
+        texts_for(guest, old @mail)
+      }
+  }
 
   edit current = @game else panic("there's no game")
   changeover = current.start_round(edit dice)

@@ -9,7 +9,7 @@ import ./dice { Dice }
 import ./player { PlayerName, is_computer }
 import ./scramble { Claimant, Scramble, none_shared }
 
-part alike
+part round_proofs
 
 // What only one player may know. `choices` is empty until they've made a list.
 pub data Hand { clue: Clue, choices: List<Animal> = [], pace: Pace = :steady }
@@ -44,7 +44,6 @@ pub type Round {
 pub fn deal(edit dice: Dice, tune: Tune, players: [PlayerName], animals: [Animal]) -> Round {
   proved require players.all_distinct(name => name)
   claim result.walkers.size == players.size and result.animals == animals
-  claim every walker in result.walkers { players.has(walker.name) }
   claim is_permutation(result.walkers.map(walker => walker.name), players)
 
   // All that's public comes from the open dice, and no person has a list or a pace yet.
@@ -169,8 +168,7 @@ pub spec fn Round.accepts(self, name: Name, choices: [Animal]) -> Bool {
 }
 
 // Replaces a player's list and pace.
-pub fn Round.choose(edit self, name: Name, choices: [Animal], pace: Pace = :steady)
-    fails ListRefusal {
+pub fn Round.choose(edit self, name: Name, choices: [Animal], pace: Pace) fails ListRefusal {
   claim succeeds == (old self).accepts(name, choices)
   claim if fails { identical(self, old self) }
   claim if succeeds {

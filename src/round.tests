@@ -59,12 +59,12 @@ test "two players get the same clue no more and no less often than by chance" {
 
 test "a list may be replaced, but not by a bad one" {
   var round = dealt(1)
-  round.choose("ann", [:bear])
-  round.choose("ann", [:dragon, :camel])
-  expect round.choose("ann", [:bear, :camel, :dragon]) fails :too_many(2)
-  expect round.choose("ann", [:swan]) fails :not_here(:swan)
-  expect round.choose("ann", [:bear, :bear]) fails :repeated(:bear)
-  expect round.choose("eve", [:bear]) fails :not_walking
+  round.choose("ann", [:bear], :steady)
+  round.choose("ann", [:dragon, :camel], :steady)
+  expect round.choose("ann", [:bear, :camel, :dragon], :steady) fails :too_many(2)
+  expect round.choose("ann", [:swan], :steady) fails :not_here(:swan)
+  expect round.choose("ann", [:bear, :bear], :steady) fails :repeated(:bear)
+  expect round.choose("eve", [:bear], :steady) fails :not_walking
   expect round.hand_of("ann")?.choices == [:dragon, :camel]
 }
 
@@ -81,9 +81,9 @@ test "the seats go by where everyone is on the stopping beat" {
   }
 
   // The players are then at marks 10, 16, 22 and 4, the bear is at 15 and the camel is at 20.
-  round.choose("ann", [:bear, :camel])
-  round.choose("bob", [:camel, :bear])
-  round.choose("cy", [:camel])
+  round.choose("ann", [:bear, :camel], :steady)
+  round.choose("bob", [:camel, :bear], :steady)
+  round.choose("cy", [:camel], :steady)
   ending = round.stop_music()
   expect ending.scramble.seats == [none, :bear, :camel, none]
   expect ending.seated() == ["bob", "cy"] and ending.standing() == ["ann", "dee"]

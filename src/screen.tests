@@ -33,9 +33,9 @@ test "a chart has a column for each beat that the clue leaves open" {
 
 test "the story tells each try" {
   var sample = sample_round()
-  sample.choose("ann", [:bear, :camel])
-  sample.choose("bob", [:camel, :bear])
-  sample.choose("cy", [:camel, :dragon])
+  sample.choose("ann", [:bear, :camel], :steady)
+  sample.choose("bob", [:camel, :bear], :steady)
+  sample.choose("cy", [:camel, :dragon], :steady)
   expect story(sample.stop_music()) == """
     *** The music stops on beat 9! ***
       bob can't reach the camel (11 steps).
@@ -48,7 +48,7 @@ test "the story tells each try" {
     cy rides the camel.
     """
 
-  sample.choose("dee", [:camel])
+  sample.choose("dee", [:camel], :steady)
   expect story(sample.stop_music()).contains("  dee loses the camel (5 steps) to cy.\n")
   sample.choose("dee", [:bear], :fast)
   expect story(sample.stop_music()).contains("***\n  dee kept a fast pace.\n")

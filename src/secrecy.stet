@@ -158,11 +158,11 @@ pub fn advancing_keeps_secrets(
     prove identical(one, twins.one) and identical(other, twins.other)
   } else {
     twins.end_game()
+
+    // allow(lost-edit): only the `prove` below reads the result, and that check doesn't count it.
     twins.gather(now)
     prove identical(one, twins.one) and identical(other, twins.other)
   }
-
-  _ = twins
 }
 
 // Stopping the music ends a round's secrets, but the same step may end the game and deal the next.
@@ -191,11 +191,27 @@ pub fn stopping_keeps_new_secrets(
   } else {
     prove identical(one, stopped) and identical(other, stopped)
   }
-
-  _ = twins
 }
 
 spec fn Hall.clue_of(self, name: Name) -> Clue? { @game?.round?.hand_of(name)?.clue }
+
+// A claim can't make a call that edits, so this and `after_gathering` give it a step's result.
+// Without them the prover has to search through both of the Twins' steps, and may not get there.
+fn Hall.with_next_round(take self, now: MonotonicTime, dice: Dice) -> Hall {
+  proved require @game is some(current) and current.round is none and not current.is_over()
+
+  var rolled = dice
+  @start_round(now, edit rolled)
+  self
+}
+
+fn Hall.after_gathering(take self, now: MonotonicTime, dice: Dice) -> Hall {
+  proved require @game is none
+
+  var rolled = dice
+  @gather(now, edit rolled)
+  self
+}
 
 // Two halls, each with its own dice.
 data Twins { one: Hall, other: Hall, viewer: Name, dice: Dice, other_dice: Dice }
@@ -212,6 +228,8 @@ fn Twins.end_game(edit self) {
 fn Twins.gather(edit self, now: MonotonicTime) {
   proved require @are_alike() and identical(@dice.open, @other_dice.open) and @one.game is none
   claim if @have_same_clue() { @are_alike() }
+  claim identical(@one, (old @one).after_gathering(now, old @dice))
+  claim identical(@other, (old @other).after_gathering(now, old @other_dice))
 
   prove @one.is_time_to_start(now) == @other.is_time_to_start(now)
   prove identical(@one.line, @other.line)
@@ -228,8 +246,10 @@ fn Twins.gather(edit self, now: MonotonicTime) {
 
 fn Twins.start_round(edit self, now: MonotonicTime) {
   proved require @are_alike() and identical(@dice.open, @other_dice.open)
-  proved require @one.game is some(current) and current.round is none
+  proved require @one.game is some(current) and current.round is none and not current.is_over()
   claim if @have_same_clue() { @are_alike() }
+  claim identical(@one, (old @one).with_next_round(now, old @dice))
+  claim identical(@other, (old @other).with_next_round(now, old @other_dice))
 
   prove identical(@one.game, @other.game)
   @one.start_round(now, edit @dice)

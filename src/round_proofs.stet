@@ -1,4 +1,5 @@
-// Says which parts of a round are kept from a viewer, for the proofs in secrecy.stet.
+// What only proofs need of a round. It says which parts are kept from a viewer, for the proofs in
+// secrecy.stet.
 part of round
 
 // Whether two rounds differ only in the stopping beat and in hands that aren't the viewer's.
