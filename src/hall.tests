@@ -1,10 +1,28 @@
 const timing = Timing { gathering: 30s, choosing: 60s, pause: 15s }
+const four: List<Name> = ["ann", "bob", "cy", "dee"]
 
 // A hall with a clock of its own, which keeps all that each guest is sent.
 type Fair { hall: Hall, dice: Dice, now: MonotonicTime, heard: Map<Text, Text> = Map() }
 
-fn Fair.new(seed: Int) -> Fair {
-  Fair { hall: Hall(timing), dice: Dice.seeded(seed), now: MonotonicTime.distant_past() }
+// These guests are here, and have read their greetings. Nobody is in line yet.
+fn Fair.new(seed: Int, guests: [Name]) -> Fair {
+  var fair = Fair { hall: Hall(timing), dice: Dice.seeded(seed), now: MonotonicTime.distant_past() }
+  fair.let_in(guests)
+  fair.heard = Map()
+  fair
+}
+
+fn Fair.let_in(edit self, names: [Name]) {
+  for name in names {
+    @hall.join(name) catch _ { panic("couldn't join") }
+  }
+
+  @catch_up()
+}
+
+// Each of these guests, who are already here, types `ready`.
+fn Fair.line_up(edit self, names: [Name]) {
+  for name in names { @ask(name, :ready) }
 }
 
 fn Fair.catch_up(edit self) {
@@ -35,20 +53,11 @@ fn Fair.look(edit self, name: Name) -> Text {
 fn Fair.game(self) -> read Game { @hall.game else panic("there's no game") }
 
 fn guest(number: Int) -> Name { "guest{number}" }
-
-// Everyone arrives, and then the first `ready` of them get in line.
-fn fair_with(seed: Int, guests: Size, ready: Size) -> Fair {
-  var fair = Fair(seed)
-  for number in 0..guests {
-    fair.hall.join(guest(number)) catch _ { panic("couldn't join") }
-  }
-
-  for number in 0..ready { fair.ask(guest(number), :ready) }
-  fair
-}
+fn numbered(count: Size) -> List<Name> { List.filled_by(count, guest) }
 
 test "three players aren't enough, even if a fourth was ready for a while" {
-  var fair = fair_with(1, guests: 5, ready: 4)
+  var fair = Fair(1, numbered(5))
+  fair.line_up(numbered(4))
   fair.hall.leave(guest(0))
   fair.wait(1h)
   expect fair.hall.game is none and fair.hall.deadline is none
@@ -56,15 +65,17 @@ test "three players aren't enough, even if a fourth was ready for a while" {
 }
 
 test "ten play at once, and those after them play the next game" {
-  var fair = fair_with(1, guests: 15, ready: 14)
-  expect fair.game().players == List.filled_by(10, guest)
+  var fair = Fair(1, numbered(15))
+  fair.line_up(numbered(14))
+  expect fair.game().players == numbered(10)
   fair.wait(60s)
   fair.wait(30s)
   expect fair.game().players == List.filled_by(4, number => guest(10 + number))
 }
 
 test "players who are out are asked for the next tune, and nobody else is" {
-  var fair = fair_with(1, guests: 11, ready: 10)
+  var fair = Fair(1, numbered(11))
+  fair.line_up(numbered(10))
   for number in 0..9 {
     fair.ask(guest(number), :try_for(copy Animal.all[number % 7..][..3], :steady))
   }
@@ -87,7 +98,8 @@ test "players who are out are asked for the next tune, and nobody else is" {
 }
 
 test "players hear when one of them leaves, and only the other guests hear of anyone else" {
-  var fair = fair_with(1, guests: 11, ready: 10)
+  var fair = Fair(1, numbered(11))
+  fair.line_up(numbered(10))
   fair.heard = Map()
   fair.hall.join("eve")
   fair.ask("eve", :ready)
@@ -104,10 +116,11 @@ test "players hear when one of them leaves, and only the other guests hear of an
 }
 
 test "look says what the hall is waiting for, and for how long" {
-  var fair = fair_with(1, guests: 11, ready: 3)
+  var fair = Fair(1, numbered(11))
+  fair.line_up(numbered(3))
   expect fair.look(guest(0))
     == "A game needs 4 players, and has 3 so far. Type `fill` to play with computers.\n"
-  for number in 3..9 { fair.ask(guest(number), :ready) }
+  fair.line_up(numbered(9)[3..])
   fair.wait(29.5s)
   expect fair.look(guest(0)) == "The game starts in 1 second.\n"
 
@@ -127,7 +140,8 @@ test "look says what the hall is waiting for, and for how long" {
 }
 
 test "until the music stops, others hear the same whatever a player lists" (seed: Int, pace: Pace) {
-  var one = fair_with(seed, guests: 5, ready: 4)
+  var one = Fair(seed, numbered(5))
+  one.line_up(numbered(4))
   one.wait(30s)
   var other = copy one
   one.ask(guest(0), :try_for([:bear], :steady))
@@ -148,8 +162,8 @@ test "until the music stops, others hear the same whatever a player lists" (seed
 test "a visit sends another guest five lines at most, and one more each for `fill` and `say`" (
   requests: List<Request>,
 ) {
-  var fair = fair_with(1, guests: 11, ready: each(0, 3, 4, 10))
-  fair.catch_up()
+  var fair = Fair(1, numbered(11))
+  fair.line_up(numbered(each(0, 3, 4, 10)))
   fair.heard = Map()
   fair.hall.join("eve")
   for _ in 0..6 {
@@ -164,25 +178,16 @@ test "a visit sends another guest five lines at most, and one more each for `fil
   for number in 0..11 { expect fair.read(guest(number)).lines().size <= limit }
 }
 
-const four: List<Name> = ["ann", "bob", "cy", "dee"]
 const replay = "Nobody got a seat, so nobody is out.\n"
 const warning = "If nobody gets a seat next round, the game is called off.\n"
 const next_round = "The next round starts in 15 seconds.\n"
 const called_off = "Nobody got a seat for 4 rounds running, so the game is called off.\n"
 const no_winner = "Nobody wins this game. Type `ready` to play the next one.\n"
 
-fn Fair.line_up(edit self, names: [Name]) {
-  for name in names {
-    @hall.join(name)
-    @ask(name, :ready)
-  }
-}
-
 // A game of four has just started, and wes only watches. Some deals leave a player no way to miss,
 // or to get a seat, but this seed's allow all that the tests below ask.
-fn fair_with_four() -> Fair {
-  var fair = Fair(2)
-  fair.hall.join("wes")
+fn fair_in_round_one() -> Fair {
+  var fair = Fair(2, ["wes"] + four)
   fair.line_up(four)
   fair.wait(30s)
   fair
@@ -227,7 +232,7 @@ fn Fair.miss_three_rounds(edit self) {
 }
 
 test "the third seatless round in a row brings a warning, and the fourth calls the game off" {
-  var fair = fair_with_four()
+  var fair = fair_in_round_one()
   fair.miss_three_rounds()
   fair.all_miss("{called_off}{no_winner}")
   fair.wait(1h)
@@ -235,7 +240,7 @@ test "the third seatless round in a row brings a warning, and the fourth calls t
 }
 
 test "a round in which somebody gets a seat sets the count of seatless rounds back" {
-  var fair = fair_with_four()
+  var fair = fair_in_round_one()
   fair.miss_three_rounds()
   fair.wait(15s)
   for place, name in four {
@@ -249,7 +254,7 @@ test "a round in which somebody gets a seat sets the count of seatless rounds ba
 }
 
 test "leaving doesn't set the count of seatless rounds back" {
-  var fair = fair_with_four()
+  var fair = fair_in_round_one()
   fair.all_miss("{replay}{next_round}")
   fair.all_miss("{replay}{next_round}")
   fair.hall.leave("dee")
@@ -258,7 +263,7 @@ test "leaving doesn't set the count of seatless rounds back" {
 }
 
 test "a round with no lists puts everyone out, even after the warning" {
-  var fair = fair_with_four()
+  var fair = fair_in_round_one()
   fair.miss_three_rounds()
   fair.wait(15s)
   names = fair.game().round?.walkers.map(walker => walker.name) else []
@@ -268,7 +273,7 @@ test "a round with no lists puts everyone out, even after the warning" {
 }
 
 test "someone who is left alone wins, even after the warning" {
-  var fair = fair_with_four()
+  var fair = fair_in_round_one()
   fair.miss_three_rounds()
   fair.wait(each(0s, 15s))
   for name in four[1..] { fair.hall.leave(name) }
@@ -277,8 +282,10 @@ test "someone who is left alone wins, even after the warning" {
 }
 
 test "those in line play once a game is called off, and their count starts from nothing" {
-  var fair = fair_with_four()
-  fair.line_up(["eve", "fay", "gus", "hal"])
+  var fair = fair_in_round_one()
+  latecomers: List<Name> = ["eve", "fay", "gus", "hal"]
+  fair.let_in(latecomers)
+  fair.line_up(latecomers)
   fair.miss_three_rounds()
   fair.all_miss("{called_off}{no_winner}The game starts in 30 seconds. Type `ready` to be in it.\n")
 
@@ -289,22 +296,10 @@ test "those in line play once a game is called off, and their count starts from 
   fair.miss_three_rounds()
 }
 
-// These guests are here, and have read their greetings.
-fn fair_of(seed: Int, names: [Name]) -> Fair {
-  var fair = Fair(seed)
-  for name in names {
-    fair.hall.join(name) catch _ { panic("couldn't join") }
-  }
-
-  fair.catch_up()
-  fair.heard = Map()
-  fair
-}
-
 const hint = "Type `fill` to have computers take the empty places.\n"
 
 test "the first three to get in line are each told about `fill`, once" {
-  var fair = fair_of(1, four + ["wes"])
+  var fair = Fair(1, four + ["wes"])
   for place, name in four {
     for _ in 0..2 { fair.ask(name, :ready) }
     for other in four + ["wes"] {
@@ -315,7 +310,8 @@ test "the first three to get in line are each told about `fill`, once" {
 
 test "whoever is in line, `look` counts them, and offers just the commands that would be accepted" {
   ready = each(0..4)
-  var fair = fair_with(1, guests: 4, ready)
+  var fair = Fair(1, numbered(4))
+  fair.line_up(numbered(ready))
   name = guest(each(0..4))
   (word, request) = each(("`ready`", Request.ready), ("`fill`", Request.fill(4)))
   advice = fair.look(name)
@@ -329,7 +325,7 @@ fn asked_for(size: Int) -> Text {
 }
 
 test "computers bring a game up to the largest size that its people last asked for" {
-  var fair = fair_of(1, four)
+  var fair = Fair(1, four)
   fair.ask("ann", :fill(9))
   ready = "ann is ready for the next game (1 in line, 4 needed).\n"
   starts = "The game starts in 30 seconds. Type `ready` to be in it.\n"
@@ -355,8 +351,8 @@ test "computers bring a game up to the largest size that its people last asked f
 }
 
 test "`fill` keeps my place in line, and a later `ready` keeps my request" {
-  var fair = fair_of(1, four)
-  for name in four[..2] { fair.ask(name, :ready) }
+  var fair = Fair(1, four)
+  fair.line_up(four[..2])
   fair.heard = Map()
   fair.ask("ann", :fill(5))
   expect fair.read("ann").starts_with(asked_for(5))
@@ -368,7 +364,7 @@ test "`fill` keeps my place in line, and a later `ready` keeps my request" {
 }
 
 test "a request lapses when its guest leaves" {
-  var fair = fair_of(1, four[..3])
+  var fair = Fair(1, four[..3])
   fair.ask("bob", :ready)
   fair.ask("ann", :fill(4))
   fair.wait(10s)
@@ -378,6 +374,7 @@ test "a request lapses when its guest leaves" {
     expect fair.read(name).ends_with("ann leaves.\nThe game is on hold for want of players.\n")
   }
 
+  fair.let_in(["ann"])
   fair.line_up(["ann"])
   expect fair.read("ann").ends_with("(2 in line, 4 needed).\n{hint}")
   fair.wait(1h)
@@ -385,7 +382,7 @@ test "a request lapses when its guest leaves" {
 }
 
 test "people in line come before computers, and the eleventh's request waits with them" {
-  var fair = fair_with_four()
+  var fair = fair_in_round_one()
   for number in 0..11 {
     fair.hall.join(guest(number))
     fair.ask(guest(number), match number {
@@ -397,16 +394,17 @@ test "people in line come before computers, and the eleventh's request waits wit
 
   for name in four { expect not fair.read(name).contains("guest") }
   fair.wait(60s)
-  expect fair.game().players == List.filled_by(10, guest)
+  expect fair.game().players == numbered(10)
   fair.wait(60s)
   fair.wait(30s)
   expect fair.game().players == ["guest10", "bot-ada", "bot-ben", "bot-col", "bot-dot"]
 }
 
 test "asking for a small game keeps nobody out of it" {
-  var fair = fair_with(1, guests: 6, ready: 5)
+  var fair = Fair(1, numbered(6))
+  fair.line_up(numbered(5))
   fair.ask(guest(5), :fill(4))
-  expect fair.game().players == List.filled_by(6, guest)
+  expect fair.game().players == numbered(6)
 }
 
 const computers_win = "The computers win the game! Type `ready` to play the next one.\n"
@@ -416,7 +414,7 @@ test "computers beat someone who lists nothing, unless none of them gets a seat"
 
   // Three computers hardly ever all miss, but they do with the last of these seeds.
   for seed in List.filled_by(400, seed => seed) + [1_306_902] {
-    var fair = fair_of(seed, ["ann"])
+    var fair = Fair(seed, ["ann"])
     fair.ask("ann", :fill(4))
     ending = (fair.game().round else panic("no round")).stop_music()
     riders = ending.seated()
@@ -452,7 +450,7 @@ test "computers beat someone who lists nothing, unless none of them gets a seat"
 // Ann and bob have played round 1 of a game of six, and it put out only bob and bot-ada.
 fn fair_with_bob_out() -> Fair {
   for seed in 0..1000 {
-    var fair = fair_of(seed, ["ann", "bob"])
+    var fair = Fair(seed, ["ann", "bob"])
     fair.ask("ann", :fill(6))
     fair.ask("bob", :ready)
     fair.ask("ann", :try_for([:bear, :camel, :dragon], :steady))
@@ -495,7 +493,7 @@ test "someone who is out can ask for the next game, which starts once the comput
 }
 
 test "a request lapses when its game starts" {
-  var fair = fair_of(1, ["ann"])
+  var fair = Fair(1, ["ann"])
   fair.ask("ann", :fill(10))
   fair.wait(60s)
   fair.ask("ann", :ready)
@@ -503,7 +501,7 @@ test "a request lapses when its game starts" {
 }
 
 test "a computer keeps its list when somebody leaves" (seed: Int) {
-  var fair = fair_of(seed, ["ann", "bob"])
+  var fair = Fair(seed, ["ann", "bob"])
   for name in four[..2] { fair.ask(name, :fill(4)) }
   hand = fair.game().round?.hand_of("bot-ada") else panic("bot-ada has no hand")
   fair.hall.leave("bob")
@@ -514,7 +512,7 @@ test "a computer keeps its list when somebody leaves" (seed: Int) {
 const too_soon = "! Wait a moment before you say more.\n"
 
 test "a guest may speak two seconds after they were last heard, and no sooner" {
-  var fair = fair_of(1, ["ann", "bob"])
+  var fair = Fair(1, ["ann", "bob"])
   fair.ask("ann", :say("one"))
   for time in [0s, 1s, 999ms] {
     fair.wait(time)
@@ -530,7 +528,7 @@ test "a guest may speak two seconds after they were last heard, and no sooner" {
 }
 
 test "a newcomer doesn't inherit the wait of the last guest with that name" {
-  var fair = fair_of(1, ["ann", "bob"])
+  var fair = Fair(1, ["ann", "bob"])
   fair.ask("ann", :say("bye"))
   fair.hall.leave("ann")
   fair.hall.join("ann")
@@ -585,7 +583,8 @@ test "whatever guests do, the hall never gets stuck" (
   ready: GuestNumber,
   events: List<Event>,
 ) {
-  var fair = fair_with(seed, guests: 11, ready)
+  var fair = Fair(seed, numbered(11))
+  fair.line_up(numbered(ready))
   for event in events {
     fair.apply(event)
     expect fair.hall.line.all(entrant => fair.hall.guests.has(entrant.name))
@@ -610,7 +609,8 @@ test "whatever else guests do, the hall runs just as it would if nobody talked" 
   ready: GuestNumber,
   steps: List<(Event, GuestNumber, Speech)>,
 ) {
-  var quiet = fair_with(seed, guests: 11, ready)
+  var quiet = Fair(seed, numbered(11))
+  quiet.line_up(numbered(ready))
   var noisy = copy quiet
   for (event, speaker, speech) in steps {
     if event is not :ask(_, :say(_)) { quiet.apply(event) }
