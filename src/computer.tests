@@ -41,7 +41,7 @@ test "a computer takes the pace whose list has the highest total" {
   expect chart.totals() == [6, 9, 1] and chart.plays() == "try camel dragon steady"
 }
 
-test "equal scores go in alphabetical order, as with the chart in README.md" {
+test "equal scores go in alphabetical order" {
   chart = chart_of(:tango, [6, 20, 23], 3, :from_to(7, 9))
   expect chart.row(:bear) == "2* 4 6 | - - - | - 4 0*"
   expect chart.row(:camel) == "2* 3 6 | - 7 5 | - - -"
