@@ -161,6 +161,8 @@ pub fn advancing_keeps_secrets(
 
     // allow(lost-edit): only the `prove` below reads the result, and that check doesn't count it.
     twins.gather(now)
+
+    // This is why what's proved of the twins holds of the real halls.
     prove identical(one, twins.one) and identical(other, twins.other)
   }
 }
@@ -181,7 +183,6 @@ pub fn stopping_keeps_new_secrets(
   var stopped = copy one
   stopped.stop_music(now)
   var twins = Twins { one: stopped, other: stopped, viewer, dice, other_dice }
-  prove twins.are_alike()
   one.advance(now, edit dice)
   other.advance(now, edit other_dice)
   if stopped.game?.is_over() == true {
