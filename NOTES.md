@@ -54,14 +54,15 @@ These are the ones that neither SPEC.md nor README.md gives.
 - A list holds three animals, or two once four or fewer are left, and can't name one twice. If it
   could name them all, getting a seat wouldn't depend on the list or the clue.
 - A pace is steady if a list doesn't give one. Everyone is told who has chosen.
+- A command that the server takes after a deadline is too late for it.
 - Players' numbers are drawn each round.
 - A round is seatless if nobody gets a seat, though somebody had a list, even a computer. Everyone
   is warned after the third in a row, and the fourth leaves the game with no winner. Only a round in
   which somebody gets a seat sets the count back, and each game starts from nothing.
 - A round in which nobody had a list puts everyone out, and nobody wins.
 - The first tune is the waltz. Players who are out can vote at any time, and a vote stands until the
-  next round starts, unless the voter changes it or leaves. Chance settles a tied vote, and picks
-  the animals to take away.
+  next round starts, unless the voter changes it or leaves. The tune with the most votes is
+  played. Chance settles a tied vote, and picks the animals to take away.
 - Disconnecting forfeits the game, and coming back doesn't restore a place in it. If that leaves one
   player in, they win at once. Others' numbers close up, in the same order.
 
@@ -83,6 +84,7 @@ These are the ones that neither SPEC.md nor README.md gives.
   far behind misses it along with their own line.
 
 ### Connections
+- If I send many commands at once, I get each answer in order.
 - A client with no name is disconnected after a minute of silence, or of reading nothing that's
   sent, or for a line over 256 bytes.
 - From a guest, any line over 256 bytes is refused as too long, even a `say`. It starts both the

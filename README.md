@@ -146,7 +146,8 @@ main results, and `stet prove --list-claims` prints every claim exactly.
 
 - **Seats are fair.** No animal gets two riders, and no rider gets two animals. A rider's animal is
   on their list and within their reach. Nobody misses a listed animal within reach while it stays
-  empty or goes to someone farther away, unless they got one that they preferred.
+  empty or goes to someone farther away, unless they got one that they preferred. This is about the
+  result of a round, for the lists and paces that it holds.
 - **Every clue is true** of the beat on which the music stops.
 - **Secrets are kept.** Until the music stops, nothing that a guest is told depends on the stopping
   beat or on anyone else's clue, list or pace, apart from their own clue and who has a list. Players
@@ -156,12 +157,13 @@ main results, and `stet prove --list-claims` prints every claim exactly.
   players has at most 4 × (N − 1) rounds.
 - **Nobody can meddle.** No command, arrival or departure itself puts off a deadline, changes
   another player's clue, list or pace, or takes anyone else out of the line or the game. Those who
-  are still in a game are sent nothing when anyone else arrives, leaves or types a command.
+  are still in a game are sent nothing when anyone outside it arrives, leaves or types a command.
 - **Computers don't cheat.** A computer's list and pace come from the picture and its own clue
   alone. It never takes a place that a person in line could have had.
 - **Talk is only talk.** What's said is written as one line of printable ASCII that begins with the
-  speaker's name, and is addressed to just those who should hear it. A `say` itself changes no list,
-  vote, place in line or deadline.
+  speaker's name, and is addressed to just those who should hear it. It needn't arrive, since a
+  guest who is 64 KB behind misses it. A `say` itself changes no list, vote, place in line or
+  deadline.
 - **Floods are checked.** Each arrival is counted against its address, and nobody gets in once that
   is over its limit. A guest's request is only carried out after a check that they aren't too far
   behind.
@@ -177,9 +179,9 @@ main results, and `stet prove --list-claims` prints every claim exactly.
 - **The fairness of the draws** is only tested. The music may stop on any beat, a clue favors none
   of the beats that it leaves open, and two players get the same clue only by chance.
 - **Slow clients and crowds** are only tested. That covers the times and sizes under Hosting, that
-  unread talk costs a guest nothing within the hour, that only leaving ends a speaker's wait early,
-  that guests who are far behind can't use up another's memory, and that a guest is gone however
-  their connection ends.
+  unread talk neither holds up a guest's commands nor disconnects them within the hour, and that
+  only leaving ends a speaker's wait early. It also covers that guests who are far behind can't use
+  up another's memory, and that a guest is gone however their connection ends.
 
 To check it all, run `stet prove --thorough`, and then `stet test --thorough --scripts`.
 
